@@ -1,0 +1,103 @@
+// Reads a pattern's text, which is written as for the shell's `case` or C's fnmatch.
+import ./char_set { CharRange, CharSet }
+import ./pattern { Pattern, Step }
+
+// A shell would take most of these literally, and a typing mistake would then silently never match.
+pub table Mistake    | message: Str {
+  unclosed_set       | "this [ has no ] to close it"
+  backward_range     | "this range ends before it starts"
+  named_class        | "classes such as [:digit:] aren't supported, so list the characters"
+  trailing_backslash | "this backslash has nothing to escape"
+}
+
+// The position counts the characters before the mistake.
+pub data BadPattern { pattern: Text, position: Size, mistake: Mistake }
+
+BadPattern is Shown {
+  fn text(self) -> Text {
+    "in the pattern {@pattern} at character {@position + 1}, {@mistake.message}"
+  }
+}
+
+pub fn parse(text: Str) -> Pattern fails BadPattern {
+  var reader = Reader { chars: text.char_list() }
+  var steps = List<Step>(), follows_star = false
+  while reader.peek() is not none {
+    if reader.skip('*') {
+      follows_star = true
+    } else {
+      steps.push(Step { follows_star, chars: reader.read_step() })
+      follows_star = false
+    }
+  }
+
+  Pattern { steps, ends_with_star: follows_star }
+}
+
+type Reader { chars: List<Char>, at: Size = 0 }
+
+fn Reader.read_step(edit self) -> CharSet {
+  if @skip('?') { return :outside([]) }
+  if @peek() == '[' { @read_set() } else { :literal(@read_char()) }
+}
+
+fn Reader.read_set(edit self) -> CharSet {
+  start = @at
+  @at += 1
+  is_negated = @skip('!') or @skip('^')
+  var ranges = List<CharRange>()
+
+  // A set is never empty, so a ] that comes first is a member.
+  while ranges.is_empty() or not @skip(']') {
+    if @peek() is none { fail @error(start, :unclosed_set) }
+    ranges.push(@read_range())
+  }
+
+  if is_negated { :outside(ranges) } else { :among(ranges) }
+}
+
+fn Reader.read_range(edit self) -> CharRange {
+  start = @at
+  low = @read_member()
+  is_range = @peek() == '-' and @peek(1) is some(next) and next != ']'
+  if not is_range { return CharRange { low, high: low } }
+  @at += 1
+  high = @read_member()
+  if high < low { fail @error(start, :backward_range) }
+  CharRange { low, high }
+}
+
+fn Reader.read_member(edit self) -> Char {
+  if @is_at_named_class() { fail @error(@at, :named_class) }
+  @read_char()
+}
+
+// POSIX has [:name:], [.name.] and [=name=]. Without their closing half, they're plain members.
+fn Reader.is_at_named_class(self) -> Bool {
+  if @peek() != '[' { return false }
+  mark = @peek(1) else return false
+  if mark is not (':' | '.' | '=') { return false }
+  name_and_mark = @chars[@at + 2..].find(']') else return false
+  name_and_mark >= 2 and @peek(1 + name_and_mark) == mark
+}
+
+// The caller has seen that there's a character to read.
+fn Reader.read_char(edit self) -> Char {
+  start = @at
+  _ = @skip('\\')
+  char = @peek() else fail @error(start, :trailing_backslash)
+  @at += 1
+  char
+}
+
+fn Reader.peek(self, ahead: Size = 0) -> Char? { @chars.get(@at + ahead) }
+
+fn Reader.skip(edit self, char: Char) -> Bool {
+  if @peek() != char { return false }
+  @at += 1
+  true
+}
+
+fn Reader.error(self, position: Size, mistake: Mistake) -> BadPattern {
+  BadPattern { pattern: Text.from_chars(@chars), position, mistake }
+}

@@ -1,0 +1,85 @@
+import glob
+
+fn matches(pattern: Str, name: Str) -> Bool { parse(pattern).matches(name.char_list()) }
+
+test "wildcards match whole names, and know nothing of paths" {
+  expect matches("test_*.txt", each("test_.txt", "test_a.txt", "test_a/b.txt.txt"))
+  expect not matches("test_*.txt", each("test_txt", "test_a.txt~", "Test_a.txt"))
+  expect matches("*", each("", ".hidden", "a\nb"))
+  expect matches("", "") and not matches("", "a")
+  expect parse("a***b") == parse("a*b")
+}
+
+test "a question mark or a set matches one character, and not one byte" {
+  expect matches("?", each("a", "é", "😀")) and not matches("??", "é")
+  expect matches("[α-ω]", "λ") and not matches("[!α-ω]", "λ")
+}
+
+test "a set's own punctuation can be a member" {
+  expect matches("[]a]", "]") and matches("[!]]", "a") and not matches("[^]]", "]")
+  expect matches(each("[-a]", "[a-]", `[a\-z]`), "-") and not matches(`[a\-z]`, "b")
+  expect matches("[*?[]", each("*", "?", "[")) and not matches("[*?[]", "a")
+  expect matches("[[:]", ":") and matches(`[\[:a:]`, "a")
+}
+
+test "a backslash makes a character literal, and braces always are" {
+  expect matches(`\*\?\[\\`, `*?[\`) and not matches(`\*`, "a")
+  expect matches(`{a,b}`, `{a,b}`) and not matches(`{a,b}`, "a")
+}
+
+test "a mistake is refused, with its position" {
+  expect parse(each("é[", "é[a", "é[]", "é[!]", "é[a-")) fails BadPattern {
+    position: 1,
+    mistake: :unclosed_set,
+    ..,
+  }
+
+  expect parse("[az-a]") fails BadPattern { position: 2, mistake: :backward_range, .. }
+  expect parse(each("[[:digit:]]", "[[.a.]]", "[[=a=]]")) fails BadPattern {
+    position: 1,
+    mistake: :named_class,
+    ..,
+  }
+
+  expect parse(each(`a\`, `[\`)) fails BadPattern { position: 1, mistake: :trailing_backslash, .. }
+}
+
+test "a mistake's message counts from 1" {
+  _ = parse("*.[ch") catch e {
+    expect "{e}" == "in the pattern *.[ch at character 3, this [ has no ] to close it"
+    return
+  }
+
+  expect false
+}
+
+test "no text makes the parser panic" (text: Text) {
+  _ = parse(text) catch _ { return }
+}
+
+// Every text of at most this many characters from the alphabet.
+fn all_texts(alphabet: Str, max_size: Size) -> List<Text> {
+  if max_size == 0 { return [""] }
+  var texts: List<Text> = [""]
+  for rest in all_texts(alphabet, max_size - 1) {
+    for char in alphabet.chars { texts.push("{char}{rest}") }
+  }
+
+  texts
+}
+
+test "every short pattern that's accepted means what it does to fnmatch" {
+  set_time_limit(120s)
+  names = all_texts(`ac]-!`, 2) + all_texts(`b[\*`, 1)
+  var accepted = 0
+  for text in all_texts(`ac*?[]!-\`, 5) {
+    pattern = parse(text) catch _ { continue }
+    accepted += 1
+    for name in names {
+      expected = glob.fnmatch(text, name, glob.Options {})
+      expect (text, name, pattern.matches(name.char_list())) == (text, name, expected)
+    }
+  }
+
+  expect accepted > 30_000
+}
