@@ -12,3 +12,106 @@ pub fn CharSet.has(self, char: Char) -> Bool {
     :outside(ranges) => not ranges.any(range => range.low <= char <= range.high)
   }
 }
+
+// How many tests `has` may make.
+pub fn CharSet.weight(self) -> Size {
+  match self {
+    :literal(_) => 1
+    :among(ranges) | :outside(ranges) => max(ranges.size, 1)
+  }
+}
+
+// Whether none of the sets can tell two characters apart.
+pub spec fn are_alike(sets: [read CharSet], a: Char, b: Char) -> Bool {
+  every set in sets { set.has(a) == set.has(b) }
+}
+
+// Returns a few characters that stand for all of Unicode, with the most readable first.
+pub fn sample_chars(sets: [read CharSet]) -> List<Char> {
+  claim every char: Char {
+    any sample in result { are_alike(sets, sample, char) }
+  }
+
+  // Only the first is needed. The others let a wide range be shown by a readable character.
+  var samples: List<Char> = ['\0', '!', '0', 'A', 'a', 'À']
+  for at, set in sets {
+    invariant samples.has('\0') and every i in 0..at { has_edges(samples, sets[i]) }
+
+    add_edges(edit samples, set)
+  }
+
+  proof edges_stand_for_all(sets, samples)
+  samples.sort_by(char => (oddness(char), char))
+  samples.dedup()
+  samples
+}
+
+table oddness(char: Char) -> Int {
+  'a'..='z'              => 0
+  '0'..='9' or 'A'..='Z' => 1
+  '!'..='~'              => 2
+  else                   => if char.is_unsafe_to_print() { 4 } else { 3 }
+}
+
+// Adds the characters at which the set's answer may differ from that for the character before.
+fn add_edges(edit edges: List<Char>, set: CharSet) {
+  claim has_edges(edges, set) and every edge in old edges { edges.has(edge) }
+
+  match set {
+    :literal(only) => add_range_edges(edit edges, only, only)
+    :among(ranges) | :outside(ranges) => for at, range in ranges {
+      invariant every i in 0..at { has_range_edges(edges, ranges[i].low, ranges[i].high) }
+      invariant every edge in old edges { edges.has(edge) }
+
+      add_range_edges(edit edges, range.low, range.high)
+    }
+  }
+}
+
+fn add_range_edges(edit edges: List<Char>, low: Char, high: Char) {
+  claim has_range_edges(edges, low, high) and every edge in old edges { edges.has(edge) }
+
+  edges.push(low)
+  if char_after(high) is some(next) { edges.push(next) }
+}
+
+// Steps over the surrogates, which aren't characters.
+fn char_after(char: Char) -> Char? {
+  if char == '\u{d7ff}' { '\u{e000}' } else { Char.of(u32(char) + 1) }
+}
+
+spec fn has_range_edges(edges: [Char], low: Char, high: Char) -> Bool {
+  edges.has(low) and if char_after(high) is some(next) { edges.has(next) } else { true }
+}
+
+spec fn has_edges(edges: [Char], set: CharSet) -> Bool {
+  match set {
+    :literal(only) => has_range_edges(edges, only, only)
+    :among(ranges) | :outside(ranges) => every range in ranges {
+      has_range_edges(edges, range.low, range.high)
+    }
+  }
+}
+
+spec fn edge_below(edges: [Char], char: Char) -> Char {
+  claim result <= char and (result == '\0' or edges.has(result))
+  claim every edge in edges { edge <= result or edge > char }
+
+  last = edges.last() else return '\0'
+  best = edge_below(edges[..edges.size - 1], char)
+  if best < last <= char { last } else { best }
+}
+
+// Each character is like the nearest edge that's at or below it.
+proof fn edges_stand_for_all(sets: [read CharSet], edges: [Char]) {
+  require edges.has('\0'), every set in sets { has_edges(edges, set) }
+  claim every char: Char {
+    any edge in edges { are_alike(sets, edge, char) }
+  }
+
+  prove every char: Char {
+    any edge in edges { are_alike(sets, edge, char) }
+  } by {
+    prove are_alike(sets, edge_below(edges, char), char)
+  }
+}
