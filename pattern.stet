@@ -27,6 +27,11 @@ pub spec fn Pattern.accepts_from(self, at: Size, name: [Char]) -> Bool {
     or (@allows(at, name[0]) and @accepts_from(at + 1, name[1..]))
 }
 
+// The same, for a name that's made of `char` and then `rest`.
+pub spec fn Pattern.accepts_after(self, at: Size, char: Char, rest: [Char]) -> Bool {
+  (@has_star(at) and @accepts_from(at, rest)) or (@allows(at, char) and @accepts_from(at + 1, rest))
+}
+
 pub spec fn Pattern.accepts(self, name: [Char]) -> Bool { @accepts_from(0, name) }
 
 // Takes at most the name's length times the pattern's, since only the latest star is ever retried.
@@ -85,5 +90,15 @@ proof fn star_catches_up(pattern: Pattern, at: Size, star: Size, name: [Char]) {
   claim if pattern.accepts_from(at, name) {
     star - at <= name.size
       and every used in 0..=star - at { pattern.accepts_from(star, name[used..]) }
+  }
+}
+
+pub proof fn star_covers_earlier(pattern: Pattern, at: Size, star: Size) {
+  claim every name: List<Char> {
+    if at <= star and pattern.has_star(star) and pattern.accepts_from(at, name) {
+      pattern.accepts_from(star, name)
+    }
+  } by {
+    star_catches_up(pattern, at, star, name)
   }
 }

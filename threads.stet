@@ -1,0 +1,116 @@
+// Follows every way in which some patterns could still match, as a name is read.
+//
+// A list of threads is kept in order of pattern, and then from the latest position back. No claim
+// relies on that order, but it's what lets `advance` and `is_within` notice a redundant thread.
+import ./pattern { Pattern, star_covers_earlier }
+
+// A position in one of a list of patterns.
+pub data Thread { pattern: Size, at: Size }
+
+pub spec fn Thread.accepts(self, patterns: [Pattern], name: [Char]) -> Bool {
+  @pattern < patterns.size and patterns[@pattern].accepts_from(@at, name)
+}
+
+// Whether the thread accepts a name that's made of `char` and then `rest`.
+pub spec fn Thread.accepts_after(self, patterns: [Pattern], char: Char, rest: [Char]) -> Bool {
+  @pattern < patterns.size and patterns[@pattern].accepts_after(@at, char, rest)
+}
+
+pub spec fn any_accepts(patterns: [Pattern], threads: [Thread], name: [Char]) -> Bool {
+  any thread in threads { thread.accepts(patterns, name) }
+}
+
+pub spec fn any_accepts_after(
+  patterns: [Pattern],
+  threads: [Thread],
+  char: Char,
+  rest: [Char],
+) -> Bool {
+  any thread in threads { thread.accepts_after(patterns, char, rest) }
+}
+
+pub fn start(patterns: [Pattern]) -> List<Thread> {
+  claim every name: List<Char> {
+    any_accepts(patterns, result, name) == any pattern in patterns { pattern.accepts(name) }
+  }
+
+  List.filled_by(patterns.size, pattern => Thread { pattern, at: 0 })
+}
+
+// Whether the name that has been read so far matches one of the patterns.
+pub fn has_finished(patterns: [Pattern], threads: [Thread]) -> Bool {
+  claim result == any_accepts(patterns, threads, [])
+
+  threads.any(thread => thread.at == patterns[thread.pattern].steps.size)
+}
+
+// Returns the threads that are left after one more character.
+pub fn advance(patterns: [Pattern], threads: [Thread], char: Char) -> List<Thread> {
+  claim every rest: List<Char> {
+    any_accepts(patterns, result, rest) == any_accepts_after(patterns, threads, char, rest)
+  }
+
+  var next = List<Thread>()
+  for done, thread in threads {
+    invariant every rest: List<Char> {
+      any_accepts(patterns, next, rest) == any_accepts_after(patterns, threads[..done], char, rest)
+    }
+
+    pattern = patterns[thread.pattern]
+    if pattern.allows(thread.at, char) {
+      add(patterns, edit next, Thread { ..thread, at: thread.at + 1 })
+    }
+
+    if pattern.has_star(thread.at) { add(patterns, edit next, thread) }
+  }
+
+  next
+}
+
+fn add(patterns: [Pattern], edit threads: List<Thread>, thread: Thread) {
+  claim every name: List<Char> {
+    any_accepts(patterns, threads, name)
+      == (any_accepts(patterns, old threads, name) or thread.accepts(patterns, name))
+  }
+
+  if threads.last() is some(last) and covers(patterns, last, thread) { return }
+  threads.push(thread)
+}
+
+// If this is true, `outer` accepts every name that `inner` does. It may be false even so.
+pub fn is_within(patterns: [Pattern], inner: [Thread], outer: [Thread]) -> Bool {
+  claim if result {
+    every name: List<Char> {
+      if any_accepts(patterns, inner, name) { any_accepts(patterns, outer, name) }
+    }
+  }
+
+  var at: Size = 0
+  for done, thread in inner {
+    invariant every name: List<Char> {
+      if any_accepts(patterns, inner[..done], name) { any_accepts(patterns, outer, name) }
+    }
+
+    at += outer[at..].find_where(other => covers(patterns, other, thread)) else return false
+  }
+
+  true
+}
+
+// A thread that has reached a star can still do whatever an earlier one can.
+fn covers(patterns: [Pattern], outer: Thread, inner: Thread) -> Bool {
+  claim if result {
+    every name: List<Char> {
+      if inner.accepts(patterns, name) { outer.accepts(patterns, name) }
+    }
+  }
+
+  proof if outer.pattern < patterns.size {
+    star_covers_earlier(patterns[outer.pattern], inner.at, outer.at)
+  }
+
+  outer == inner
+    or (outer.pattern == inner.pattern
+      and inner.at < outer.at
+      and patterns[outer.pattern].has_star(outer.at))
+}
