@@ -18,6 +18,11 @@ pub fn Pattern.allows(self, at: Size, char: Char) -> Bool {
   at < @steps.size and @steps[at].chars.has(char)
 }
 
+// The range of positions that a character can lead to, which doesn't include its end.
+pub fn Pattern.next_positions(self, at: Size, char: Char) -> (Size, Size) {
+  (if @has_star(at) { at } else { at + 1 }, if @allows(at, char) { at + 2 } else { at + 1 })
+}
+
 // The definition of a match, on which all of the package's claims rest.
 pub spec fn Pattern.accepts_from(self, at: Size, name: [Char]) -> Bool {
   decreases name.size

@@ -1,0 +1,241 @@
+// Searches all possible names for one that two patterns match and some others don't. Containment,
+// overlap and ties are each a question of that form.
+part proofs/search
+
+import ./budget { Budget, OverBudget }
+import ./char_set { CharSet, are_alike, sample_chars }
+import ./pattern { Pattern }
+import ./threads { Thread, any_accepts, any_accepts_after }
+
+pub data Query { first: read Pattern, second: read Pattern, excluded: [Pattern] }
+
+pub spec fn Query.wants(self, name: [Char]) -> Bool {
+  @first.accepts(name)
+    and @second.accepts(name)
+    and not (any pattern in @excluded { pattern.accepts(name) })
+}
+
+// Where the patterns are after the start of a name. One way to match is enough for the first two,
+// so each way gets its own state. An excluded pattern has to fail in every way at once.
+data State { first: Size, second: Size, excluded: List<Thread> }
+
+data Move { char: Char, state: State }
+
+// The first node is the start, and has no real parent or character.
+data Node { state: State, parent: Size, char: Char }
+
+// The nodes in the order they were found, and their indexes by the first two patterns' positions.
+type Visited { nodes: List<Node>, by_positions: Map<(Size, Size), List<Size>> }
+  claim every positions, indexes in @by_positions {
+    every i in indexes {
+      i < @nodes.size and positions == (@nodes[i].state.first, @nodes[i].state.second)
+    }
+  }
+
+// Searches breadth first, so that the name is a short one.
+pub fn Query.find_name(self, edit budget: Budget) -> List<Char>? fails OverBudget {
+  claim if succeeds and result is some(name) { @wants(name) }
+  claim if succeeds and result is none {
+    every name: List<Char> { not @wants(name) }
+  }
+
+  start = State { first: 0, second: 0, excluded: threads.start(@excluded) }
+  var visited = Visited { nodes: [], by_positions: Map() }
+  visited.add(Node { state: start, parent: 0, char: '\0' })
+  spec root = visited.nodes[0]
+  var done: Size = 0
+  while done < visited.nodes.size {
+    invariant done <= visited.nodes.size and visited.nodes.size > 0 and visited.nodes[0] == root
+    invariant @is_tree(visited.nodes)
+    invariant every i in 0..done { @is_explored(visited.nodes, visited.nodes[i].state) }
+    decreases budget.left
+
+    budget.spend(1)
+    if @is_goal(visited.nodes[done].state) { return @name_of(visited.nodes, done) }
+    @explore(edit visited, done, edit budget)
+    done += 1
+  }
+
+  prove every name: List<Char> { not @wants(name) } by {
+    explored_nodes_want_nothing(self, visited.nodes, 0, name)
+  }
+
+  none
+}
+
+fn Query.is_goal(self, state: State) -> Bool {
+  claim result == @wants_from(state, [])
+
+  state.first == @first.steps.size
+    and state.second == @second.steps.size
+    and not threads.has_finished(@excluded, state.excluded)
+}
+
+// Adds the states that follow a node, except for those that can lead to no new name.
+fn Query.explore(self, edit visited: Visited, parent: Size, edit budget: Budget) fails OverBudget {
+  require parent < visited.nodes.size
+  proved require @is_tree(visited.nodes)
+  claim budget.left <= old budget.left
+  claim if succeeds {
+    (old visited.nodes).is_prefix_of(visited.nodes) and @is_tree(visited.nodes)
+  }
+
+  claim if succeeds and not @wants_from(visited.nodes[parent].state, []) {
+    @is_explored(visited.nodes, visited.nodes[parent].state)
+  }
+
+  var moves = @moves(visited.nodes[parent].state, edit budget)
+
+  // A state with fewer threads often makes one with more redundant, so it has to be added first.
+  moves.sort_by_int(move => move.state.excluded.size)
+  for at, move in moves {
+    invariant budget.left <= old budget.left
+    invariant (old visited.nodes).is_prefix_of(visited.nodes) and @is_tree(visited.nodes)
+    invariant every i in 0..at { @is_covered(visited.nodes, moves[i].state) }
+
+    if not @is_redundant(visited, move.state, edit budget) {
+      visited.add(Node { state: move.state, parent, char: move.char })
+    }
+  }
+}
+
+fn Query.moves(self, state: State, edit budget: Budget) -> List<Move> fails OverBudget {
+  claim budget.left <= old budget.left
+  claim if succeeds {
+    every move in result { @is_move(state, move.char, move.state) }
+  }
+
+  claim if succeeds {
+    every name: List<Char> {
+      if not name.is_empty() and @wants_from(state, name) {
+        any move in result { @wants_from(move.state, name[1..]) }
+      }
+    }
+  }
+
+  sets = @next_sets(state)
+  cost = 1 + sets.sum(set => set.weight())
+  budget.spend(cost)
+  samples = sample_chars(sets)
+  var moves = List<Move>()
+  for at, char in samples {
+    invariant budget.left <= old budget.left
+    invariant every move in moves { @is_move(state, move.char, move.state) }
+    invariant every i in 0..at {
+      every rest: List<Char> {
+        if @wants_after(state, samples[i], rest) {
+          any move in moves { @wants_from(move.state, rest) }
+        }
+      }
+    }
+
+    budget.spend(cost)
+    @add_moves(state, char, edit moves)
+  }
+
+  prove every name: List<Char> {
+    if not name.is_empty() and @wants_from(state, name) {
+      any move in moves { @wants_from(move.state, name[1..]) }
+    }
+  } by {
+    prove every sample in samples {
+      if are_alike(sets, sample, name[0]) { @wants_after(state, sample, name[1..]) }
+    }
+  }
+
+  moves
+}
+
+// The sets that decide where the next character leads.
+fn Query.next_sets(self, state: State) -> List<read CharSet> {
+  claim every a: Char {
+    every b: Char {
+      if are_alike(result, a, b) { @treats_alike(state, a, b) }
+    }
+  }
+
+  var sets = List<read CharSet>()
+  if @first.steps.get(state.first) is some(step) { sets.push(step.chars) }
+  if @second.steps.get(state.second) is some(step) { sets.push(step.chars) }
+  for done, thread in state.excluded {
+    invariant every a: Char {
+      every b: Char {
+        if are_alike(sets, a, b) {
+          @treats_alike(State { ..state, excluded: state.excluded[..done] }, a, b)
+        }
+      }
+    }
+
+    if @excluded[thread.pattern].steps.get(thread.at) is some(step) { sets.push(step.chars) }
+  }
+
+  sets
+}
+
+fn Query.add_moves(self, state: State, char: Char, edit moves: List<Move>) {
+  claim (old moves).is_prefix_of(moves)
+  claim every i in (old moves).size..moves.size { @is_move(state, moves[i].char, moves[i].state) }
+  claim every rest: List<Char> {
+    if @wants_after(state, char, rest) {
+      any move in moves { @wants_from(move.state, rest) }
+    }
+  }
+
+  (first_from, first_to) = @first.next_positions(state.first, char)
+  (second_from, second_to) = @second.next_positions(state.second, char)
+  if first_from == first_to or second_from == second_to { return }
+  excluded = threads.advance(@excluded, state.excluded, char)
+  for first in first_from..first_to {
+    invariant every i in first_from..first { has_moves(moves, i, second_from, second_to, excluded) }
+
+    for second in second_from..second_to {
+      invariant every i in first_from..first {
+        has_moves(moves, i, second_from, second_to, excluded)
+      }
+
+      invariant has_moves(moves, first, second_from, second, excluded)
+
+      moves.push(Move { char, state: State { first, second, excluded } })
+    }
+  }
+}
+
+// A state is redundant beside one that's as far along and has no more threads to escape from.
+fn Query.is_redundant(self, visited: Visited, state: State, edit budget: Budget) -> Bool
+    fails OverBudget {
+  claim budget.left <= old budget.left
+  claim if succeeds and result { @is_covered(visited.nodes, state) }
+
+  indexes = visited.by_positions.get((state.first, state.second)) else return false
+  for index in indexes {
+    known = visited.nodes[index].state
+    budget.spend(1 + state.excluded.size)
+    if threads.is_within(@excluded, known.excluded, state.excluded) { return true }
+  }
+
+  false
+}
+
+fn Visited.add(edit self, take node: Node) {
+  claim @nodes == old @nodes + [old node]
+
+  @by_positions.get_or_insert((node.state.first, node.state.second), []).push(@nodes.size)
+  @nodes.push(node)
+}
+
+// Returns the characters that led from the start to a node.
+fn Query.name_of(self, nodes: [Node], goal: Size) -> List<Char> {
+  proved require goal < nodes.size and @is_tree(nodes) and @wants_from(nodes[goal].state, [])
+  claim @wants_from(nodes[0].state, result)
+
+  var backward = List<Char>(), at = goal
+  while at > 0 {
+    invariant at < nodes.size and @wants_from(nodes[at].state, backward.reversed())
+    decreases at
+
+    backward.push(nodes[at].char)
+    at = nodes[at].parent
+  }
+
+  backward.reversed()
+}

@@ -1,0 +1,36 @@
+import ./syntax
+
+fn find(first: Str, second: Str, excluded: [Str], units: Size = 100_000) -> Text? {
+  patterns = excluded.map(text => syntax.parse(text))
+  (a, b) = (syntax.parse(first), syntax.parse(second))
+  var budget = Budget.new(units)
+  query = Query { first: a, second: b, excluded: patterns }
+  Text.from_chars(try query.find_name(edit budget))
+}
+
+test "the name that's found is short and readable" {
+  expect find("test_*", "*.txt", []) == "test_.txt"
+  expect find("ab*", "*bc", []) == "abc"
+  expect find("??", "[0-9]*", []) == "0a"
+  expect find("*", "*", []) == ""
+}
+
+test "the name avoids every excluded pattern" {
+  expect find("ab*", "*bc", ["abc"]) == "abbc"
+  expect find("?", "*", ["[a-m]", "[n-y]"]) == "z"
+  expect find("?", "*", ["[!😀]"]) == "😀"
+}
+
+test "several patterns can exclude together what none does alone" {
+  expect find("a?*", "*", ["a[!b]*", "ab", "ab?*"]) is none
+  expect find("a?*", "*", ["a[!b]*", "ab?*"]) == "ab"
+}
+
+test "many wildcards after a star don't make the search exponential" {
+  id = "????????-????-????-????-????????????"
+  expect find("*-{id}.log", "*", ["*-{id}*"]) is none
+}
+
+test "a search that runs out of budget gives no answer" {
+  expect find("test_*", "*.txt", [], each(0, 20)) fails OverBudget {}
+}
