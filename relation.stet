@@ -1,0 +1,91 @@
+// Compares the names that two patterns match.
+import ./budget { Budget, OverBudget }
+import ./pattern { Pattern }
+import ./search { Query }
+
+// How one pattern stands to another. Each Text is an example name that matches both.
+pub type Relation = narrower | wider | equivalent(Text) | overlapping(Text) | disjoint | undecided
+
+pub spec fn is_subset(a: Pattern, b: Pattern) -> Bool {
+  every name: List<Char> {
+    if a.accepts(name) { b.accepts(name) }
+  }
+}
+
+pub spec fn is_narrower(a: Pattern, b: Pattern) -> Bool { is_subset(a, b) and not is_subset(b, a) }
+
+pub spec fn are_disjoint(a: Pattern, b: Pattern) -> Bool {
+  every name: List<Char> { not (a.accepts(name) and b.accepts(name)) }
+}
+
+pub spec fn is_example(name: Str, a: Pattern, b: Pattern) -> Bool {
+  a.accepts(name.chars.remaining()) and b.accepts(name.chars.remaining())
+}
+
+// What each answer means.
+pub spec fn Relation.is_true_of(self, a: Pattern, b: Pattern) -> Bool {
+  match self {
+    :narrower => is_narrower(a, b)
+    :wider => is_narrower(b, a)
+    :equivalent(name) => is_example(name, a, b) and is_subset(a, b) and is_subset(b, a)
+    :overlapping(name) => is_example(name, a, b) and not is_subset(a, b) and not is_subset(b, a)
+    :disjoint => are_disjoint(a, b)
+    :undecided => true
+  }
+}
+
+pub fn compare(a: Pattern, b: Pattern, units: Size) -> Relation {
+  claim result.is_true_of(a, b)
+  claim (result is :undecided) == decide failed OverBudget
+
+  var budget = Budget.new(units)
+  decide(a, b, edit budget) catch OverBudget(_) { :undecided }
+}
+
+fn decide(a: Pattern, b: Pattern, edit budget: Budget) -> Relation fails OverBudget {
+  claim if succeeds { result.is_true_of(a, b) and result is not :undecided }
+
+  example = find_example(a, b, [], edit budget) else return :disjoint
+  match (check_subset(a, b, edit budget), check_subset(b, a, edit budget)) {
+    (true, true) => :equivalent(example)
+    (true, false) => :narrower
+    (false, true) => :wider
+    (false, false) => :overlapping(example)
+  }
+}
+
+// Returns a name that both patterns match, and that none of the excluded ones does.
+pub fn find_example(a: Pattern, b: Pattern, excluded: [Pattern], edit budget: Budget) -> Text?
+    fails OverBudget {
+  spec query = Query { first: a, second: b, excluded }
+
+  claim if succeeds and result is some(name) { query.wants(name.chars.remaining()) }
+  claim if succeeds and result is none {
+    every name: List<Char> { not query.wants(name) }
+  }
+
+  text_of(try Query { first: a, second: b, excluded }.find_name(edit budget))
+}
+
+fn check_subset(a: Pattern, b: Pattern, edit budget: Budget) -> Bool fails OverBudget {
+  claim if succeeds { result == is_subset(a, b) }
+
+  anything = Pattern { steps: [], ends_with_star: true }
+  prove every name: List<Char> { anything.accepts(name) }
+  Query { first: a, second: anything, excluded: [b] }.find_name(edit budget) is none
+}
+
+fn text_of(chars: [Char]) -> Text {
+  claim result.chars.remaining() == chars
+
+  text = Text.from_chars(chars)
+  spec read_back = text.chars.remaining()
+  prove read_back.map(char => Int(u32(char))) == utf8_chars(text)
+  prove read_back.size == chars.size
+  prove every i in 0..chars.size { read_back[i] == chars[i] } by {
+    prove utf8_chars(text)[i] == Int(u32(chars[i]))
+    prove utf8_chars(text)[i] == Int(u32(read_back[i]))
+  }
+
+  text
+}

@@ -1,0 +1,72 @@
+import ./model { Piece, Pieces }
+import ./syntax
+
+fn relate(a: Str, b: Str, units: Size = 100_000) -> Relation {
+  compare(syntax.parse(a), syntax.parse(b), units)
+}
+
+test "length doesn't decide which is narrower" {
+  expect relate("test_*.txt", "*.txt") == :narrower
+  expect relate("a", "[a-z]*") == :narrower
+  expect relate("[a-z0-9_]*.???", "x*.txt") == :wider
+}
+
+test "containment is found where the wildcards don't line up" {
+  expect relate("a*b", "*??") == :narrower
+  expect relate("a[ab]b", "*ab*") == :narrower
+  expect relate("*?", "?*") == :equivalent("a")
+  expect relate("[a-cd-f]", "[a-f]") == :equivalent("a")
+}
+
+test "patterns that cross have an example" {
+  expect relate("test_*", "*.txt") == :overlapping("test_.txt")
+  expect relate("[!a-z]", "[!A-Z]") == :overlapping("0")
+}
+
+test "patterns with no name in common are disjoint" {
+  expect relate("*.c", "*.h") == :disjoint
+  expect relate("???", "*abcd*") == :disjoint
+  expect relate("[!\0-\u{10ffff}]", "*") == :disjoint
+}
+
+test "the surrogates are no gap between two ranges" {
+  expect relate("[\0-\u{d7ff}\u{e000}-\u{10ffff}]", "?") == :equivalent("a")
+}
+
+test "an exponential comparison is undecided" {
+  gap = "?".repeat(40)
+  expect relate("a".repeat(40) + "[ab]".repeat(120), "*a{gap}b{gap}c*") == :undecided
+}
+
+fn expect_as_in_model(a: [Piece], b: [Piece], a_names: [Bool], b_names: [Bool]) {
+  answer = relate(model.text_of(a), model.text_of(b))
+  within = (model.is_within(a_names, b_names), model.is_within(b_names, a_names))
+  expect (answer is :disjoint) == not model.share_a_name(a_names, b_names)
+  expect (answer is :narrower) == (within == (true, false))
+  expect (answer is :wider) == (within == (false, true))
+  expect (answer is :equivalent(_)) == (within == (true, true))
+  expect answer is not :undecided
+  if answer is :equivalent(name) | :overlapping(name) {
+    expect model.matches(a, name) and model.matches(b, name)
+  }
+}
+
+test "every pair of short patterns compares as in the model" {
+  set_time_limit(120s)
+  names = model.all_names(5)
+  patterns = model.all_patterns(3).map(pieces => (pieces, model.coverage(pieces, names)))
+  for (a, a_names) in patterns {
+    for (b, b_names) in patterns { expect_as_in_model(a, b, a_names, b_names) }
+  }
+}
+
+test "longer patterns compare as in the model" (a: Pieces, b: Pieces) {
+  names = model.all_names(6)
+  expect_as_in_model(a, b, model.coverage(a, names), model.coverage(b, names))
+}
+
+test "a small budget gives the full answer or none" (a: Pieces, b: Pieces, units: u8) {
+  (first, second) = (model.text_of(a), model.text_of(b))
+  answer = relate(first, second, Size(units) * 4)
+  expect answer == :undecided or answer == relate(first, second)
+}
