@@ -23,8 +23,8 @@ pub spec fn is_example(name: Str, a: Pattern, b: Pattern) -> Bool {
 }
 
 // What each answer means.
-pub spec fn Relation.is_true_of(self, a: Pattern, b: Pattern) -> Bool {
-  match self {
+pub spec fn holds(relation: Relation, a: Pattern, b: Pattern) -> Bool {
+  match relation {
     :narrower => is_narrower(a, b)
     :wider => is_narrower(b, a)
     :equivalent(name) => is_example(name, a, b) and is_subset(a, b) and is_subset(b, a)
@@ -35,7 +35,7 @@ pub spec fn Relation.is_true_of(self, a: Pattern, b: Pattern) -> Bool {
 }
 
 pub fn compare(a: Pattern, b: Pattern, units: Size) -> Relation {
-  claim result.is_true_of(a, b)
+  claim holds(result, a, b)
   claim (result is :undecided) == decide failed OverBudget
 
   var budget = Budget.new(units)
@@ -43,7 +43,7 @@ pub fn compare(a: Pattern, b: Pattern, units: Size) -> Relation {
 }
 
 fn decide(a: Pattern, b: Pattern, edit budget: Budget) -> Relation fails OverBudget {
-  claim if succeeds { result.is_true_of(a, b) and result is not :undecided }
+  claim if succeeds { holds(result, a, b) and result is not :undecided }
 
   example = find_example(a, b, [], edit budget) else return :disjoint
   match (check_subset(a, b, edit budget), check_subset(b, a, edit budget)) {

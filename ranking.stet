@@ -1,0 +1,151 @@
+// Keeps how each pattern relates to every other, and chooses among those that match a name. A
+// pattern's id is the number of patterns that were added before it.
+import ./pattern { Pattern }
+import ./relation { Relation, is_narrower }
+
+// Most pairs are disjoint, so those are left out of the Map.
+type Entry { pattern: Pattern, earlier: Map<Size, Relation> }
+
+pub type Ranking { pub readonly budget: Size, entries: List<Entry> }
+  // All that's recorded about two patterns is true.
+  claim every later, entry in @entries { entry.is_true_of(@entries[..later]) }
+
+// Each list of ids is in increasing order.
+pub type Choice = unmatched | found(Size) | tied(List<Size>) | undecided(List<Size>)
+
+pub fn Ranking.new(budget: Size) -> Ranking { Ranking { budget, entries: [] } }
+
+pub fn Ranking.size(self) -> Size { @entries.size }
+
+pub fn Ranking.pattern(self, id: Size) -> read Pattern { @entries[id].pattern }
+
+pub fn Ranking.add(edit self, take pattern: Pattern) {
+  claim @size() == (old self).size() + 1 and @pattern(@size() - 1) == old pattern
+  claim every id in 0..(old self).size() { @pattern(id) == (old self).pattern(id) }
+
+  var entry = Entry { pattern, earlier: Map() }
+  for id, other in @entries {
+    invariant entry.pattern == old pattern and entry.is_true_of(@entries[..id])
+    invariant every known, _ in entry.earlier { known < id }
+
+    found = relation.compare(other.pattern, entry.pattern, @budget)
+    if found is not :disjoint { entry.earlier[id] = found }
+  }
+
+  @entries.push(entry)
+}
+
+// How the earlier of two patterns stands to the later, or none if they're disjoint.
+pub fn Ranking.relation(self, earlier: Size, later: Size) -> read Relation? {
+  @entries[later].earlier.get(earlier)
+}
+
+pub fn Ranking.is_known_narrower(self, a: Size, b: Size) -> Bool {
+  require a < @size() and b < @size()
+  claim if result { is_narrower(@pattern(a), @pattern(b)) }
+  claim if is_narrower(@pattern(a), @pattern(b))
+      and not relation.are_disjoint(@pattern(a), @pattern(b)) {
+    result or @is_undecided(a, b)
+  }
+
+  if a < b { @relation(a, b) is some(:narrower) } else { b < a and @relation(b, a) is some(:wider) }
+}
+
+pub fn Ranking.is_undecided(self, a: Size, b: Size) -> Bool {
+  a != b and @relation(min(a, b), max(a, b)) is some(:undecided)
+}
+
+pub fn Ranking.is_known_to_beat(self, a: Size, b: Size) -> Bool { @is_known_narrower(a, b) }
+
+// The rule for lookups, in terms of what's true and not of what was worked out.
+pub spec fn Ranking.beats(self, a: Size, b: Size) -> Bool { is_narrower(@pattern(a), @pattern(b)) }
+
+// A candidate matches the name, and nothing that beats it does.
+pub spec fn Ranking.is_candidate(self, id: Size, name: [Char]) -> Bool {
+  id < @size()
+    and @pattern(id).accepts(name)
+    and every other in 0..@size() { not (@pattern(other).accepts(name) and @beats(other, id)) }
+}
+
+pub fn Ranking.choose(self, name: [Char]) -> Choice {
+  claim (result is :unmatched) == every id in 0..@size() { not @pattern(id).accepts(name) }
+  claim if result is :found(winner) {
+    every id: Size { @is_candidate(id, name) == (id == winner) }
+  }
+
+  claim if result is :tied(ids) {
+    ids.size > 1 and every id: Size { @is_candidate(id, name) == ids.has(id) }
+  }
+
+  // No candidate is left out of an undecided answer, and it's only given for a reason.
+  claim if result is :undecided(ids) {
+    (every id in ids { id < @size() and @pattern(id).accepts(name) })
+      and (every id: Size {
+        if @is_candidate(id, name) { ids.has(id) }
+      })
+      and any a in ids {
+        any b in ids { @is_undecided(a, b) }
+      }
+  }
+
+  matches = @matching(name)
+  if matches.is_empty() { return :unmatched }
+  leaders = @unbeaten(matches)
+  if leaders.is_empty() { panic("no patterns beat each other in a circle") }
+  prove every id: Size {
+    if @is_candidate(id, name) { leaders.has(id) }
+  }
+
+  if @has_doubt(leaders, matches) { return :undecided(@with_doubts(leaders, matches)) }
+  prove every id in leaders { @is_candidate(id, name) }
+  if leaders is [winner] { :found(winner) } else { :tied(leaders) }
+}
+
+fn Ranking.unbeaten(self, matches: [Size]) -> List<Size> {
+  proved require every id in matches { id < @size() }
+  claim every id: Size {
+    result.has(id)
+      == (matches.has(id) and every other in matches { not @is_known_to_beat(other, id) })
+  }
+
+  matches.filter(id => not matches.any(other => @is_known_to_beat(other, id)))
+}
+
+// Whether some match may be narrower than a leader, for all that we know.
+fn Ranking.has_doubt(self, leaders: [Size], matches: [Size]) -> Bool {
+  leaders.any(leader => matches.any(id => @is_undecided(id, leader)))
+}
+
+// Returns the leaders, and the matches that they couldn't be compared with.
+fn Ranking.with_doubts(self, leaders: [Size], matches: [Size]) -> List<Size> {
+  proved require every id in matches { id < @size() }, every id in leaders { matches.has(id) }
+  claim every id: Size {
+    result.has(id)
+      == (matches.has(id) and any leader in leaders { id == leader or @is_undecided(id, leader) })
+  }
+
+  matches.filter(id => leaders.any(leader => id == leader or @is_undecided(id, leader)))
+}
+
+fn Ranking.matching(self, name: [Char]) -> List<Size> {
+  claim every id: Size {
+    result.has(id) == (id < @size() and @pattern(id).accepts(name))
+  }
+
+  claim every j in 0..result.size {
+    every i in 0..j { result[i] < result[j] }
+  }
+
+  var ids = List<Size>()
+  for id, entry in @entries {
+    if entry.pattern.matches(name) { ids.push(id) }
+  }
+
+  ids
+}
+
+spec fn Entry.is_true_of(self, others: [Entry]) -> Bool {
+  every id, other in others {
+    relation.holds(@earlier.get(id) else :disjoint, other.pattern, @pattern)
+  }
+}

@@ -1,0 +1,19 @@
+import narrowest { Match, Registry }
+
+// Each pattern's value is its position in the list.
+pub fn registry_of(patterns: [Str], budget: Size = narrowest.default_budget) -> Registry<Int> {
+  var registry = Registry<Int>.new(budget)
+  for position, pattern in patterns { registry.add(pattern, position) }
+  registry
+}
+
+pub fn answer(registry: Registry<Int>, name: Str) -> Text {
+  match registry.lookup(name) {
+    :unmatched => "unmatched"
+    :found(winner) => "found {winner.pattern}"
+    :tied(matches) => "tied {listed(matches)}"
+    :undecided(matches) => "undecided {listed(matches)}"
+  }
+}
+
+fn listed(matches: [Match<Int>]) -> Text { matches.map(one => one.pattern).join(" ") }

@@ -1,0 +1,64 @@
+import narrowest { BadPattern, Duplicate, Registry }
+import ./helpers { answer, registry_of }
+
+test "a lookup returns the narrowest match's value" {
+  var handlers = Registry<Text>.new()
+  handlers.add("*.txt", "editor")
+  handlers.add("test_*.txt", "test runner")
+  expect handlers.lookup("test_a.txt") is :found(winner) and winner.value == "test runner"
+  expect handlers.lookup("notes.txt") is :found(winner) and winner.value == "editor"
+  expect handlers.lookup("notes.md") is :unmatched
+}
+
+test "an empty registry matches nothing" {
+  expect answer(registry_of([]), each("", "a")) == "unmatched"
+}
+
+test "a short pattern beats a long one that contains it, in any order" {
+  var patterns: List<Str> = ["*", "[a-z0-9_]*.[a-z][a-z][a-z]", "x*.txt"]
+  patterns.swap(0, each(0..3))
+  patterns.swap(1, each(1..3))
+  registry = registry_of(patterns)
+  expect answer(registry, "x1.txt") == "found x*.txt"
+  expect answer(registry, "y1.txt") == "found [a-z0-9_]*.[a-z][a-z][a-z]"
+  expect answer(registry, "") == "found *"
+}
+
+test "a tie has all of the narrowest matches, and no wider one" {
+  registry = registry_of(["*", "test_*", "*.txt", "*_old*", "*.md"])
+  expect answer(registry, "test_old.txt") == "tied test_* *.txt *_old*"
+  expect answer(registry, "test_new.txt") == "tied test_* *.txt"
+}
+
+test "two spellings of one pattern tie" {
+  expect answer(registry_of(["?*", "*?"]), "a") == "tied ?* *?"
+}
+
+test "a pattern that's refused changes nothing" {
+  var registry = registry_of(["*.c"])
+  expect registry.add("*.c", 7) fails Duplicate { pattern: "*.c" }
+  expect registry.add("*.[ch", 7) fails BadPattern { mistake: :unclosed_set, .. }
+  registry.add("*.h", 8)
+  expect registry.lookup("a.c") is :found(winner) and winner.value == 0
+  expect registry.lookup("a.h") is :found(winner) and winner.value == 8
+}
+
+test "a lookup that depends on an undecided comparison says so" {
+  registry = registry_of(["*.txt", "test_*.txt"], budget: 10)
+  expect answer(registry, "test_a.txt") == "undecided *.txt test_*.txt"
+  expect answer(registry, "notes.txt") == "found *.txt"
+}
+
+test "an undecided comparison doesn't matter if a narrower pattern beats both" {
+  gap = "?".repeat(20)
+  (hard, other) = ("a".repeat(20) + "[ab]".repeat(60), "*a{gap}b{gap}[ab]*")
+  name = "a".repeat(30) + "b".repeat(50)
+  expect answer(registry_of([hard, other]), name) == "undecided {hard} {other}"
+  expect answer(registry_of([hard, other, name]), name) == "found {name}"
+}
+
+test "two patterns can be compared without a registry" {
+  expect narrowest.compare("*.tar.gz", "*.gz") == :narrower
+  expect narrowest.compare("*.tar.gz", "*.gz", budget: 0) == :undecided
+  expect narrowest.compare("*", "[") fails BadPattern { pattern: "[", .. }
+}
