@@ -11,6 +11,7 @@ import ./syntax
 
 pub type BadPattern = syntax.BadPattern
 pub type Mistake = syntax.Mistake
+pub type Refusal = ranking.Refusal
 pub type Relation = relation.Relation
 
 // The work that one comparison may do, unless the caller says otherwise. Everyday patterns need a
@@ -22,6 +23,18 @@ pub data Duplicate { pattern: Text }
 
 Duplicate is Shown {
   fn text(self) -> Text { "the pattern {@pattern} has already been added" }
+}
+
+pub data UnknownPattern { pattern: Text }
+
+UnknownPattern is Shown {
+  fn text(self) -> Text { "the pattern {@pattern} hasn't been added" }
+}
+
+pub data BadPreference { winner: Text, loser: Text, reason: Refusal }
+
+BadPreference is Shown {
+  fn text(self) -> Text { "can't prefer {@winner} over {@loser}: {@reason.message}" }
 }
 
 pub data Match<Value: Owned> { pattern: Str, value: read Value }
@@ -66,6 +79,16 @@ pub fn Registry.add(edit self, pattern: Str, take value: Value) fails BadPattern
   @entries.push(Entry { pattern, value })
 }
 
+// Makes `winner` beat `over` on every name that they both match. This can't make a pattern beat a
+// narrower one, and a failure changes nothing.
+pub fn Registry.prefer(edit self, winner: Str, over: Str) fails UnknownPattern | BadPreference {
+  claim if fails { identical(self, old self) }
+
+  @ranking.prefer(@id_of(winner), @id_of(over)) catch Refusal(reason) {
+    fail BadPreference { winner, loser: over, reason }
+  }
+}
+
 // Returns the narrowest pattern that matches the whole name, or the candidates if there isn't one.
 pub fn Registry.lookup(self, name: Str) -> Lookup<Value> {
   from self
@@ -76,6 +99,10 @@ pub fn Registry.lookup(self, name: Str) -> Lookup<Value> {
     :tied(ids) => :tied(ids.map(id => @match_of(id)))
     :undecided(ids) => :undecided(ids.map(id => @match_of(id)))
   }
+}
+
+fn Registry.id_of(self, pattern: Str) -> Size {
+  @ids.get(pattern) else fail UnknownPattern { pattern }
 }
 
 fn Registry.match_of(self, id: Size) -> Match<Value> {

@@ -6,14 +6,20 @@ import ./relation { Relation, is_narrower }
 // Most pairs are disjoint, so those are left out of the Map.
 type Entry { pattern: Pattern, earlier: Map<Size, Relation> }
 
-pub type Ranking { pub readonly budget: Size, entries: List<Entry> }
+// Each preference is a winner's id and then a loser's.
+pub type Ranking { pub readonly budget: Size, entries: List<Entry>, preferences: Set<(Size, Size)> }
   // All that's recorded about two patterns is true.
   claim every later, entry in @entries { entry.is_true_of(@entries[..later]) }
 
 // Each list of ids is in increasing order.
 pub type Choice = unmatched | found(Size) | tied(List<Size>) | undecided(List<Size>)
 
-pub fn Ranking.new(budget: Size) -> Ranking { Ranking { budget, entries: [] } }
+pub table Refusal | message: Str {
+  circular        | "it's the same pattern, or is already beaten by it, perhaps through others"
+  undecided       | "a comparison exceeded its budget, so that might go against a narrower pattern"
+}
+
+pub fn Ranking.new(budget: Size) -> Ranking { Ranking { budget, entries: [], preferences: Set() } }
 
 pub fn Ranking.size(self) -> Size { @entries.size }
 
@@ -35,6 +41,33 @@ pub fn Ranking.add(edit self, take pattern: Pattern) {
   @entries.push(entry)
 }
 
+// If patterns beat each other in a circle, a name that they all match would have no candidate. An
+// undecided pair counts as a link each way, or a pattern that's added later could close a circle.
+pub fn Ranking.prefer(edit self, winner: Size, loser: Size) fails Refusal {
+  require winner < @size() and loser < @size()
+  claim if succeeds { @is_preferred(winner, loser) } else { identical(self, old self) }
+
+  if @has_chain(loser, winner, (a, b) => @is_known_to_beat(a, b)) { fail :circular }
+  if @has_chain(loser, winner, (a, b) => @is_known_to_beat(a, b) or @is_undecided(a, b)) {
+    fail :undecided
+  }
+
+  @preferences.add((winner, loser))
+}
+
+fn Ranking.has_chain(self, start: Size, end: Size, is_link: fn(Size, Size) -> Bool) -> Bool {
+  var unseen = List<Size>.filled_by(@size(), id => id), waiting: List<Size> = [start]
+  while waiting.pop() is some(id) {
+    if id == end { return true }
+    waiting.append(unseen.filter(next => is_link(id, next)))
+    unseen.retain(next => not is_link(id, next))
+  }
+
+  false
+}
+
+pub fn Ranking.is_preferred(self, a: Size, b: Size) -> Bool { @preferences.has((a, b)) }
+
 // How the earlier of two patterns stands to the later, or none if they're disjoint.
 pub fn Ranking.relation(self, earlier: Size, later: Size) -> read Relation? {
   @entries[later].earlier.get(earlier)
@@ -55,10 +88,14 @@ pub fn Ranking.is_undecided(self, a: Size, b: Size) -> Bool {
   a != b and @relation(min(a, b), max(a, b)) is some(:undecided)
 }
 
-pub fn Ranking.is_known_to_beat(self, a: Size, b: Size) -> Bool { @is_known_narrower(a, b) }
+pub fn Ranking.is_known_to_beat(self, a: Size, b: Size) -> Bool {
+  @is_known_narrower(a, b) or @is_preferred(a, b)
+}
 
 // The rule for lookups, in terms of what's true and not of what was worked out.
-pub spec fn Ranking.beats(self, a: Size, b: Size) -> Bool { is_narrower(@pattern(a), @pattern(b)) }
+pub spec fn Ranking.beats(self, a: Size, b: Size) -> Bool {
+  is_narrower(@pattern(a), @pattern(b)) or @is_preferred(a, b)
+}
 
 // A candidate matches the name, and nothing that beats it does.
 pub spec fn Ranking.is_candidate(self, id: Size, name: [Char]) -> Bool {
@@ -77,6 +114,13 @@ pub fn Ranking.choose(self, name: [Char]) -> Choice {
     ids.size > 1 and every id: Size { @is_candidate(id, name) == ids.has(id) }
   }
 
+  // Whatever is preferred, a name never goes to a pattern when a narrower one matches it.
+  claim if result is :found(winner) {
+    every id in 0..@size() {
+      not (@pattern(id).accepts(name) and is_narrower(@pattern(id), @pattern(winner)))
+    }
+  }
+
   // No candidate is left out of an undecided answer, and it's only given for a reason.
   claim if result is :undecided(ids) {
     (every id in ids { id < @size() and @pattern(id).accepts(name) })
@@ -91,7 +135,10 @@ pub fn Ranking.choose(self, name: [Char]) -> Choice {
   matches = @matching(name)
   if matches.is_empty() { return :unmatched }
   leaders = @unbeaten(matches)
-  if leaders.is_empty() { panic("no patterns beat each other in a circle") }
+  if leaders.is_empty() {
+    panic("`prefer` lets no patterns beat each other in a circle")
+  }
+
   prove every id: Size {
     if @is_candidate(id, name) { leaders.has(id) }
   }

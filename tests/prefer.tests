@@ -1,0 +1,56 @@
+import narrowest { BadPreference, UnknownPattern }
+import ./helpers { answer, registry_of }
+
+test "a preference breaks a tie, and leaves other names alone" {
+  var registry = registry_of(["test_*", "*.txt"])
+  registry.prefer("*.txt", over: "test_*")
+  expect answer(registry, "test_a.txt") == "found *.txt"
+  expect answer(registry, "test_a.md") == "found test_*"
+}
+
+test "what's narrower than the winner also wins, and what's narrower than the loser doesn't lose" {
+  var registry = registry_of(["test_*", "*.txt", "test_db*", "*.old.txt"])
+  registry.prefer("test_*", over: "*.txt")
+  expect answer(registry, "test_db.txt") == "found test_db*"
+  expect answer(registry, "test_a.old.txt") == "tied test_* *.old.txt"
+}
+
+test "preferences only chain through a pattern that matches the name" {
+  var registry = registry_of(["*a*", "*b*", "*c*"])
+  registry.prefer("*a*", over: "*b*")
+  registry.prefer("*b*", over: "*c*")
+  expect answer(registry, "abc") == "found *a*"
+  expect answer(registry, "ac") == "tied *a* *c*"
+}
+
+test "a pattern can't be preferred to a narrower one, or to itself" {
+  var registry = registry_of(["*.txt", "a.txt"])
+  expect registry.prefer("*.txt", over: each("a.txt", "*.txt")) fails BadPreference {
+    reason: :circular,
+    ..,
+  }
+
+  expect answer(registry, "a.txt") == "found a.txt"
+}
+
+test "a preference can't close a circle, even one that goes through containment" {
+  var registry = registry_of(["ab*", "a*", "*z"])
+  registry.prefer("a*", over: "*z")
+  expect registry.prefer("*z", over: each("a*", "ab*")) fails BadPreference {
+    reason: :circular,
+    ..,
+  }
+
+  expect answer(registry, "abz") == "found ab*"
+}
+
+test "a preference is refused if the loser might be narrower" {
+  var registry = registry_of(["*.txt", "test_*.txt"], budget: 10)
+  expect registry.prefer("*.txt", over: "test_*.txt") fails BadPreference { reason: :undecided, .. }
+}
+
+test "both patterns have to be there" {
+  var registry = registry_of(["a*"])
+  expect registry.prefer("a*", over: "b*") fails UnknownPattern { pattern: "b*" }
+  expect registry.prefer("b*", over: "a*") fails UnknownPattern { pattern: "b*" }
+}
