@@ -5,6 +5,7 @@
 
 pub module
 
+import ./audit
 import ./ranking { Ranking }
 import ./relation
 import ./syntax
@@ -47,6 +48,25 @@ pub type Lookup<Value: Owned> =
   | tied(List<Match<Value>>)
   // The answer is among these, but two of them couldn't be compared within the budget.
   | undecided(List<Match<Value>>)
+
+// Two patterns in the order they were added, and a name that matches both.
+pub data Overlap { first: Text, second: Text, example: Text }
+
+// There's an example if the two are known to overlap, and the question was whether any name ties.
+pub data UndecidedPair { first: Text, second: Text, example: Text? }
+
+// Has every pair of patterns that overlap without either being narrower.
+pub data Audit {
+  // These need a preference, or a narrower pattern. The example is a name on which they tie.
+  conflicts: List<Overlap> = [],
+  // No name ties between these, since on each one something beats at least one of the two.
+  settled: List<Overlap> = [],
+  // The budget ran out, so these may or may not need a preference.
+  undecided: List<UndecidedPair> = [],
+}
+
+// If this is true, every lookup is either unmatched or found.
+pub fn Audit.is_clean(self) -> Bool { @conflicts.is_empty() and @undecided.is_empty() }
 
 type Entry<Value: Owned> { pattern: Text, value: Value }
 
@@ -99,6 +119,20 @@ pub fn Registry.lookup(self, name: Str) -> Lookup<Value> {
     :tied(ids) => :tied(ids.map(id => @match_of(id)))
     :undecided(ids) => :undecided(ids.map(id => @match_of(id)))
   }
+}
+
+pub fn Registry.audit(self) -> Audit {
+  var report = Audit {}
+  for finding in audit.findings(@ranking) {
+    (first, second) = (@entries[finding.first].pattern, @entries[finding.second].pattern)
+    match finding.verdict {
+      :conflict(example) => report.conflicts.push(Overlap { first, second, example })
+      :settled(example) => report.settled.push(Overlap { first, second, example })
+      :undecided(example) => report.undecided.push(UndecidedPair { first, second, example })
+    }
+  }
+
+  report
 }
 
 fn Registry.id_of(self, pattern: Str) -> Size {

@@ -92,6 +92,27 @@ pub fn Ranking.is_known_to_beat(self, a: Size, b: Size) -> Bool {
   @is_known_narrower(a, b) or @is_preferred(a, b)
 }
 
+pub fn Ranking.is_known_disjoint(self, a: Size, b: Size) -> Bool {
+  require a < @size() and b < @size()
+  claim if result { relation.are_disjoint(@pattern(a), @pattern(b)) }
+
+  a != b and @relation(min(a, b), max(a, b)) is none
+}
+
+pub fn Ranking.beaters(self, loser: Size) -> List<Size> {
+  require loser < @size()
+  claim every id: Size {
+    result.has(id) == (id < @size() and @is_known_to_beat(id, loser))
+  }
+
+  var ids = List<Size>()
+  for id in 0..@size() {
+    if @is_known_to_beat(id, loser) { ids.push(id) }
+  }
+
+  ids
+}
+
 // The rule for lookups, in terms of what's true and not of what was worked out.
 pub spec fn Ranking.beats(self, a: Size, b: Size) -> Bool {
   is_narrower(@pattern(a), @pattern(b)) or @is_preferred(a, b)
@@ -111,7 +132,9 @@ pub fn Ranking.choose(self, name: [Char]) -> Choice {
   }
 
   claim if result is :tied(ids) {
-    ids.size > 1 and every id: Size { @is_candidate(id, name) == ids.has(id) }
+    ids.size > 1
+      and is_increasing(ids)
+      and every id: Size { @is_candidate(id, name) == ids.has(id) }
   }
 
   // Whatever is preferred, a name never goes to a pattern when a narrower one matches it.
@@ -155,6 +178,8 @@ fn Ranking.unbeaten(self, matches: [Size]) -> List<Size> {
       == (matches.has(id) and every other in matches { not @is_known_to_beat(other, id) })
   }
 
+  claim if is_increasing(matches) { is_increasing(result) }
+
   matches.filter(id => not matches.any(other => @is_known_to_beat(other, id)))
 }
 
@@ -179,9 +204,7 @@ fn Ranking.matching(self, name: [Char]) -> List<Size> {
     result.has(id) == (id < @size() and @pattern(id).accepts(name))
   }
 
-  claim every j in 0..result.size {
-    every i in 0..j { result[i] < result[j] }
-  }
+  claim is_increasing(result)
 
   var ids = List<Size>()
   for id, entry in @entries {
@@ -194,5 +217,11 @@ fn Ranking.matching(self, name: [Char]) -> List<Size> {
 spec fn Entry.is_true_of(self, others: [Entry]) -> Bool {
   every id, other in others {
     relation.holds(@earlier.get(id) else :disjoint, other.pattern, @pattern)
+  }
+}
+
+pub spec fn is_increasing(ids: [Size]) -> Bool {
+  every j in 0..ids.size {
+    every i in 0..j { ids[i] < ids[j] }
   }
 }

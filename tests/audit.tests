@@ -1,0 +1,49 @@
+import narrowest { Audit, Overlap, UndecidedPair }
+import ./helpers { answer, registry_of }
+
+test "nested and disjoint patterns need nothing" {
+  expect registry_of(["*", "*.c", "*.h", "test_*.c"]).audit() == Audit {}
+  expect registry_of([]).audit().is_clean()
+}
+
+test "patterns that cross conflict until one is preferred" {
+  overlap = Overlap { first: "test_*", second: "*.txt", example: "test_.txt" }
+  var registry = registry_of(["test_*", "*.txt"])
+  expect registry.audit() == Audit { conflicts: [overlap] }
+  expect not registry.audit().is_clean()
+
+  (winner, loser) = each(("test_*", "*.txt"), ("*.txt", "test_*"))
+  registry.prefer(winner, over: loser)
+  expect registry.audit() == Audit { settled: [overlap] }
+  expect registry.audit().is_clean()
+}
+
+test "two spellings of one pattern conflict" {
+  expect registry_of(["*", "**"]).audit().conflicts
+    == [Overlap { first: "*", second: "**", example: "" }]
+}
+
+test "a conflict's example avoids the names that narrower patterns take" {
+  var registry = registry_of(["ab*", "*bc", "abc"])
+  expect registry.audit().conflicts == [Overlap { first: "ab*", second: "*bc", example: "abbc" }]
+  expect answer(registry, "abbc") == "tied ab* *bc"
+
+  // Neither of the narrower patterns covers the overlap, but the two do together.
+  registry.add("ab*bc", 3)
+  expect registry.audit()
+    == Audit { settled: [Overlap { first: "ab*", second: "*bc", example: "abc" }] }
+}
+
+test "a pair that couldn't be compared is reported" {
+  report = registry_of(["test_*", "*.txt"], budget: 10).audit()
+  expect report
+    == Audit { undecided: [UndecidedPair { first: "test_*", second: "*.txt", example: none }] }
+  expect not report.is_clean()
+}
+
+test "an overlap keeps its example if the search for a tie runs out of budget" {
+  // Together these take every name in the overlap, and each is easy to compare alone.
+  rivals = List.filled_by(30, n => "x{"?".repeat(n)}y") + ["x{"?".repeat(30)}*y"]
+  report = registry_of(["x*", "*y"] + rivals.map(rival => rival[..]), budget: 5_000).audit()
+  expect report == Audit { undecided: [UndecidedPair { first: "x*", second: "*y", example: "xy" }] }
+}
