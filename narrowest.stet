@@ -6,6 +6,7 @@
 pub module
 
 import ./audit
+import ./hierarchy
 import ./ranking { Ranking }
 import ./relation
 import ./syntax
@@ -67,6 +68,9 @@ pub data Audit {
 
 // If this is true, every lookup is either unmatched or found.
 pub fn Audit.is_clean(self) -> Bool { @conflicts.is_empty() and @undecided.is_empty() }
+
+// A pattern's parents strictly contain it, with no other pattern in between.
+pub data Placement { pattern: Text, parents: List<Text> }
 
 type Entry<Value: Owned> { pattern: Text, value: Value }
 
@@ -133,6 +137,15 @@ pub fn Registry.audit(self) -> Audit {
   }
 
   report
+}
+
+// Returns every pattern, each after all of its parents. Preferences play no part. A pair that the
+// audit calls undecided isn't linked, and may put a pattern ahead of a parent.
+pub fn Registry.hierarchy(self) -> List<Placement> {
+  hierarchy.arrange(@ranking).map(place => Placement {
+    pattern: @entries[place.id].pattern,
+    parents: place.parents.map(id => @entries[id].pattern),
+  })
 }
 
 fn Registry.id_of(self, pattern: Str) -> Size {
