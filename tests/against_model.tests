@@ -1,0 +1,145 @@
+// Runs random additions and preferences through a Registry, and checks it on every short name
+// against a model that knows a pattern only by which of those names it matches.
+import glob
+import narrowest { Registry }
+import ../model { Piece }
+
+const names: List<Text> = model.all_names(5)
+
+// Three pieces are few enough for the short names to tell any two patterns apart.
+data Addition { first: Piece, second: Piece, third: Piece?, preference: (u8, u8)? }
+
+type Additions = List<Addition> where it.size <= 8
+
+type Model {
+  texts: List<Text> = [],
+  coverages: List<List<Bool>> = [],
+  preferences: Set<(Size, Size)> = Set(),
+}
+
+fn Model.ids(self) -> List<Size> { List.filled_by(@texts.size, id => id) }
+
+fn Model.is_narrower(self, a: Size, b: Size) -> Bool {
+  model.is_within(@coverages[a], @coverages[b])
+    and not model.is_within(@coverages[b], @coverages[a])
+}
+
+fn Model.beats(self, a: Size, b: Size) -> Bool { @is_narrower(a, b) or @preferences.has((a, b)) }
+
+fn Model.leads_to(self, a: Size, b: Size) -> Bool {
+  a == b or @ids().any(next => @beats(a, next) and @leads_to(next, b))
+}
+
+fn Model.candidates(self, name: Size) -> List<Size> {
+  matching = @ids().filter(id => @coverages[id][name])
+  matching.filter(id => not matching.any(other => @beats(other, id)))
+}
+
+// The model gets just the preferences that the registry accepts.
+fn build(additions: [Addition], budget: Size) -> (Registry<Int>, Model) {
+  var registry = Registry<Int>.new(budget), plain = Model {}
+  for addition in additions {
+    var pieces: List<Piece> = [addition.first, addition.second]
+    if addition.third is some(piece) { pieces.push(piece) }
+    text = model.text_of(pieces)
+    if not plain.texts.has(text) {
+      registry.add(text, plain.texts.size)
+      plain.texts.push(text)
+      plain.coverages.push(model.coverage(pieces, names))
+    }
+
+    (a, b) = addition.preference else continue
+    (winner, loser) = (Size(a) % plain.texts.size, Size(b) % plain.texts.size)
+    is_circular = plain.leads_to(loser, winner)
+    registry.prefer(plain.texts[winner], over: plain.texts[loser]) catch _ {
+      expect is_circular or not registry.audit().undecided.is_empty()
+      continue
+    }
+
+    expect not is_circular
+    plain.preferences.add((winner, loser))
+  }
+
+  (registry, plain)
+}
+
+// Returns the ids that a lookup offers, and whether it was decided.
+fn offered(registry: Registry<Int>, name: Str) -> (List<Size>, Bool) {
+  match registry.lookup(name) {
+    :unmatched => ([], true)
+    :found(winner) => ([Size(winner.value)], true)
+    :tied(matches) => (matches.map(one => Size(one.value)), true)
+    :undecided(matches) => (matches.map(one => Size(one.value)), false)
+  }
+}
+
+test "a lookup returns the model's candidates" (additions: Additions) {
+  (registry, plain) = build(additions, narrowest.default_budget)
+  for at, name in names {
+    expect offered(registry, name) == (plain.candidates(at), true)
+  }
+}
+
+test "a small budget never gives a wrong answer, or hides a doubt from the audit" (
+  additions: Additions,
+  budget: u8,
+) {
+  (registry, plain) = build(additions, Size(budget) * 2)
+  has_undecided_pair = not registry.audit().undecided.is_empty()
+  for at, name in names {
+    (ids, is_decided) = offered(registry, name)
+    if is_decided {
+      expect ids == plain.candidates(at)
+    } else {
+      expect has_undecided_pair and plain.candidates(at).all(id => ids.has(id))
+    }
+  }
+}
+
+test "the audit has every overlap, and its conflicts are those that tie" (additions: Additions) {
+  (registry, plain) = build(additions, narrowest.default_budget)
+  candidates = List.filled_by(names.size, at => plain.candidates(at))
+  var conflicts = List<(Text, Text)>(), settled = List<(Text, Text)>()
+  for b in plain.ids() {
+    for a in 0..b {
+      if not model.share_a_name(plain.coverages[a], plain.coverages[b]) { continue }
+      if plain.is_narrower(a, b) or plain.is_narrower(b, a) { continue }
+      pair = (plain.texts[a], plain.texts[b])
+      if candidates.any(ids => ids.has(a) and ids.has(b)) {
+        conflicts.push(pair)
+      } else {
+        settled.push(pair)
+      }
+    }
+  }
+
+  report = registry.audit()
+  expect report.conflicts.map(overlap => (overlap.first, overlap.second)) == conflicts
+  expect report.settled.map(overlap => (overlap.first, overlap.second)) == settled
+  expect report.undecided.is_empty()
+  for overlap in report.conflicts {
+    expect registry.lookup(overlap.example) is :tied(matches)
+      and matches.any(one => one.pattern == overlap.first)
+      and matches.any(one => one.pattern == overlap.second)
+  }
+
+  for overlap in report.conflicts + report.settled {
+    expect glob.fnmatch(overlap.first, overlap.example, glob.Options {})
+    expect glob.fnmatch(overlap.second, overlap.example, glob.Options {})
+  }
+}
+
+test "the hierarchy links each pattern to its nearest containers, which come first" (
+  additions: Additions,
+) {
+  (registry, plain) = build(additions, narrowest.default_budget)
+  places = registry.hierarchy()
+  expect places.map(place => place.pattern).sorted() == plain.texts.sorted()
+  for at, place in places {
+    id = try plain.texts.find(place.pattern)
+    wider = plain.ids().filter(other => plain.is_narrower(id, other))
+    nearest = wider.filter(other => not wider.any(between => plain.is_narrower(between, other)))
+    expect place.parents == nearest.map(other => plain.texts[other])
+    expect place.parents.all(parent => places[..at].any(earlier => earlier.pattern == parent))
+  }
+}
