@@ -33,9 +33,15 @@ test "the surrogates are no gap between two ranges" {
   expect relate("[\0-\u{d7ff}\u{e000}-\u{10ffff}]", "?") == :equivalent("a")
 }
 
+// Each choice of a or b in the first pattern leaves the second with different threads.
+fn relate_with_gap(size: Size, units: Size) -> Relation {
+  gap = "?".repeat(size)
+  relate("a".repeat(size) + "[ab]".repeat(3 * size), "*a{gap}b{gap}*", units)
+}
+
 test "an exponential comparison is undecided" {
-  gap = "?".repeat(40)
-  expect relate("a".repeat(40) + "[ab]".repeat(120), "*a{gap}b{gap}c*") == :undecided
+  expect relate_with_gap(3, 100_000) is :overlapping(_)
+  expect relate_with_gap(30, 10_000_000) == :undecided
 }
 
 fn expect_as_in_model(a: [Piece], b: [Piece], a_names: [Bool], b_names: [Bool]) {

@@ -1,0 +1,71 @@
+// Times the package on large registries, long inputs and a comparison that can't be decided.
+import narrowest { Registry }
+
+fn timed<E>(label: Str, work: fn() -> Text fails E) fails E {
+  start = Clock.monotonic()
+  outcome = work()
+  Console.print(
+    "{label.pad_end(44)} {"{(Clock.monotonic() - start).ms()}".pad_start(6)} ms  {outcome}"
+  )
+}
+
+// Most of an editor's patterns are extensions or exact names, and a few cut across those.
+fn editor_pattern(n: Int) -> Text {
+  match n % 100 {
+    0 => "kind{n}_*"
+    1..=9 => "kind{n - n % 100}_*.ext{n + 9}"
+    10..=69 => "*.ext{n}"
+    else => "file{n}.ext{n - 30}"
+  }
+}
+
+fn time_registry(title: Str, patterns: [Text], names: [Text]) {
+  var registry = Registry<Int>.new()
+  timed("add {patterns.size} {title}", () => {
+    for n, pattern in patterns { registry.add(pattern, n) }
+    ""
+  })
+
+  timed(
+    "  look up {names.size} names",
+    () => "{names.count(name => registry.lookup(name) is :found(_))} found",
+  )
+  timed(
+    "  arrange",
+    () => "{registry.hierarchy().count(place => place.parents.is_empty())} at the top",
+  )
+  timed("  audit", () => {
+    report = registry.audit()
+    "{report.conflicts.size} conflicts, {report.settled.size} settled, {report.undecided.size} undecided"
+  })
+}
+
+fn time_comparison(label: Str, first: Str, second: Str) {
+  timed(label, () => "{narrowest.compare(first, second)}".first_bytes(20))
+}
+
+fn main() {
+  names = List.filled_by(10_000, n => "kind{n % 7 * 100}_report.ext{n % 1000}")
+  time_registry("patterns of an editor", List.filled_by(1000, n => editor_pattern(n)), names)
+  time_registry("patterns of an editor", List.filled_by(5000, n => editor_pattern(n)), names)
+  time_registry("patterns that all overlap", List.filled_by(300, n => "*part{n}_*"), names)
+  time_registry("patterns that all nest", List.filled_by(100, n => "?".repeat(n) + "*"), names)
+  time_registry(
+    "patterns and a long name",
+    ["*aaaaaaaaab", "*a*a*a*b", "*"],
+    ["a".repeat(10_000_000)],
+  )
+
+  gap = "?".repeat(40)
+  time_comparison(
+    "compare an exponential pair",
+    "a".repeat(40) + "[ab]".repeat(120),
+    "*a{gap}b{gap}*",
+  )
+  time_comparison("compare 4096 characters", "x".repeat(4092) + ".txt", "*.txt")
+  time_comparison("compare a million characters", "x".repeat(1_000_000), "*x")
+  set = Text.from_chars(
+    List.filled_by(1000, n => Char.of(u32(0x4e00 + 2 * n)) else panic("CJK has no gaps"))
+  )
+  time_comparison("compare a set of 1000 characters", "[{set}]*.txt", "*.txt")
+}
