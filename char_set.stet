@@ -13,6 +13,16 @@ pub fn CharSet.has(self, char: Char) -> Bool {
   }
 }
 
+// If this is true, no character is in both sets. It only looks if one of them is a literal.
+pub fn CharSet.plainly_avoids(self, other: CharSet) -> Bool {
+  claim if result {
+    every char: Char { not (@has(char) and other.has(char)) }
+  }
+
+  (self is :literal(mine) and not other.has(mine))
+    or (other is :literal(theirs) and not @has(theirs))
+}
+
 // How many tests `has` may make.
 pub fn CharSet.weight(self) -> Size {
   match self {

@@ -1,4 +1,6 @@
 // What a pattern means, and how a name is matched against one.
+part proofs/pattern
+
 import ./char_set { CharSet }
 
 // A step matches one character, which may have a star before it.
@@ -43,6 +45,7 @@ pub spec fn Pattern.accepts(self, name: [Char]) -> Bool { @accepts_from(0, name)
 pub fn Pattern.matches(self, name: [Char]) -> Bool {
   claim result == @accepts(name)
 
+  if not @may_end_like(name) { return false }
   var at: Size = 0, used: Size = 0
   var star: Size? = none
   while used < name.size {
@@ -77,33 +80,79 @@ pub fn Pattern.matches(self, name: [Char]) -> Bool {
   at == @steps.size
 }
 
-// Whether the name matches if the latest star takes at least one more character than it has.
-spec fn Pattern.retry_accepts(self, star: Size?, at: Size, name: [Char], used: Size) -> Bool {
-  star is some(last)
-    and 0 <= used - (at - last) < name.size
-    and @accepts_from(last, name[used - (at - last) + 1..])
-}
+// A quick test of the steps after the last star, which is where most names fail.
+fn Pattern.may_end_like(self, name: [Char]) -> Bool {
+  claim result or not @accepts(name)
 
-pub proof fn needs_a_char_per_step(pattern: Pattern, at: Size, name: [Char]) {
-  claim if pattern.accepts_from(at, name) { 0 <= pattern.steps.size - at <= name.size }
-}
-
-// Whatever matches from before a star also matches from the star, even if it has read up to one
-// character for each step between them.
-proof fn star_catches_up(pattern: Pattern, at: Size, star: Size, name: [Char]) {
-  require at <= star and pattern.has_star(star)
-  claim if pattern.accepts_from(at, name) {
-    star - at <= name.size
-      and every used in 0..=star - at { pattern.accepts_from(star, name[used..]) }
+  if name.size < @steps.size {
+    proof needs_a_char_per_step(self, 0, name)
+    return false
   }
+
+  for back in 0..@steps.size {
+    invariant @is_starless(@steps.size - back + 1, @steps.size + 1)
+
+    at = @steps.size - 1 - back
+    if @has_star(at + 1) { break }
+    proof tail_lines_up(self, 0, at, name)
+    if not @allows(at, name[name.size - 1 - back]) { return false }
+  }
+
+  true
 }
 
-pub proof fn star_covers_earlier(pattern: Pattern, at: Size, star: Size) {
-  claim every name: List<Char> {
-    if at <= star and pattern.has_star(star) and pattern.accepts_from(at, name) {
-      pattern.accepts_from(star, name)
+// Whether two patterns plainly start or end differently, as *.c and *.h do. Most pairs in a
+// registry do, and this is far quicker than a search.
+pub fn Pattern.differs_at_an_end(self, other: Pattern) -> Bool {
+  claim if result {
+    every name: List<Char> { not (@accepts(name) and other.accepts(name)) }
+  }
+
+  @starts_differently(other) or @ends_differently(other)
+}
+
+fn Pattern.starts_differently(self, other: Pattern) -> Bool {
+  claim if result {
+    every name: List<Char> { not (@accepts(name) and other.accepts(name)) }
+  }
+
+  for at in 0..min(@steps.size, other.steps.size) {
+    invariant @is_starless(0, at) and other.is_starless(0, at)
+
+    if @has_star(at) or other.has_star(at) { break }
+    if @steps[at].chars.plainly_avoids(other.steps[at].chars) {
+      prove every name: List<Char> { not (@accepts(name) and other.accepts(name)) } by {
+        head_lines_up(self, 0, at, name)
+        head_lines_up(other, 0, at, name)
+      }
+
+      return true
     }
-  } by {
-    star_catches_up(pattern, at, star, name)
   }
+
+  false
+}
+
+fn Pattern.ends_differently(self, other: Pattern) -> Bool {
+  claim if result {
+    every name: List<Char> { not (@accepts(name) and other.accepts(name)) }
+  }
+
+  for back in 0..min(@steps.size, other.steps.size) {
+    invariant @is_starless(@steps.size - back + 1, @steps.size + 1)
+    invariant other.is_starless(other.steps.size - back + 1, other.steps.size + 1)
+
+    (at, other_at) = (@steps.size - 1 - back, other.steps.size - 1 - back)
+    if @has_star(at + 1) or other.has_star(other_at + 1) { break }
+    if @steps[at].chars.plainly_avoids(other.steps[other_at].chars) {
+      prove every name: List<Char> { not (@accepts(name) and other.accepts(name)) } by {
+        tail_lines_up(self, 0, at, name)
+        tail_lines_up(other, 0, other_at, name)
+      }
+
+      return true
+    }
+  }
+
+  false
 }

@@ -45,6 +45,7 @@ pub fn compare(a: Pattern, b: Pattern, units: Size) -> Relation {
 fn decide(a: Pattern, b: Pattern, edit budget: Budget) -> Relation fails OverBudget {
   claim if succeeds { holds(result, a, b) and result is not :undecided }
 
+  if a.differs_at_an_end(b) { return :disjoint }
   example = find_example(a, b, [], edit budget) else return :disjoint
   match (check_subset(a, b, edit budget), check_subset(b, a, edit budget)) {
     (true, true) => :equivalent(example)

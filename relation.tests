@@ -29,6 +29,11 @@ test "patterns with no name in common are disjoint" {
   expect relate("[!\0-\u{10ffff}]", "*") == :disjoint
 }
 
+test "patterns that start or end differently are told apart with no search" {
+  expect relate("*.c", each("*.h", "*.[!c]", "main.cc"), 0) == :disjoint
+  expect relate("test_*", each("tests*", "?[a-d]*"), 0) == :disjoint
+}
+
 test "the surrogates are no gap between two ranges" {
   expect relate("[\0-\u{d7ff}\u{e000}-\u{10ffff}]", "?") == :equivalent("a")
 }
