@@ -114,7 +114,7 @@ fn Query.moves(self, state: State, edit budget: Budget) -> List<Move> fails Over
   }
 
   sets = @next_sets(state)
-  cost = 1 + sets.sum(set => set.weight())
+  cost = 1 + state.excluded.size + sets.sum(set => set.weight())
   budget.spend(cost)
   samples = sample_chars(sets)
   var moves = List<Move>()
@@ -209,7 +209,7 @@ fn Query.is_redundant(self, visited: Visited, state: State, edit budget: Budget)
   indexes = visited.by_positions.get((state.first, state.second)) else return false
   for index in indexes {
     known = visited.nodes[index].state
-    budget.spend(1 + state.excluded.size)
+    budget.spend(1 + known.excluded.size + state.excluded.size)
     if threads.is_within(@excluded, known.excluded, state.excluded) { return true }
   }
 

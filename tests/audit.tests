@@ -47,3 +47,32 @@ test "an overlap keeps its example if the search for a tie runs out of budget" {
   report = registry_of(["x*", "*y"] + rivals.map(rival => rival[..]), budget: 5_000).audit()
   expect report == Audit { undecided: [UndecidedPair { first: "x*", second: "*y", example: "xy" }] }
 }
+
+test "the default budget decides all that's asked of elaborate real patterns" {
+  uuid = "????????-????-????-????-????????????"
+  hex = uuid.replace("?", "[0-9a-f]")
+  date = "[0-9][0-9][0-9][0-9]-[0-1][0-9]-[0-3][0-9]"
+  patterns: List<Text> = [
+    "*",
+    "*.*",
+    ".*",
+    "*~",
+    "#*#",
+    "*.log",
+    "*.log.[0-9]*",
+    "*.tar.*",
+    "*.[ch]",
+    "*[Tt]est*",
+    "*_*_*_*.*",
+    "*{uuid}*",
+    "*-{uuid}.log",
+    "*{hex}*",
+    "{hex}.*",
+    "*{date}*",
+    "*{date}T??:??:??*.log",
+    "lib*.so.[0-9]*.[0-9]*",
+    "[!.]*.???",
+  ]
+  report = registry_of(patterns.map(pattern => pattern[..])).audit()
+  expect report.undecided == []
+}
