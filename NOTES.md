@@ -16,3 +16,17 @@
 4. Every example name really matches both patterns.
 5. The audit misses nothing. If it's clean, no name ties.
 6. A comparison that exceeds its work budget is reported as undecided, and is never guessed.
+
+## Other rules
+- Tied candidates, and the two patterns of an overlap, are listed in the order they were added.
+- Preferences aren't transitive. With a over b and b over c, a name that only a and c match ties.
+- Preferring a pattern over another doesn't prefer it over those that are narrower than the loser.
+- A preference is refused if it would close a circle, even one whose patterns share no name, or if
+  it might because of an undecided pair. So a preference can't settle an undecided pair.
+- Repeating a preference, or stating one that containment already gives, is accepted.
+- Patterns and preferences can't be removed or replaced.
+- An example is short, and uses letters and digits where it easily can. It may be empty, and isn't
+  always a legal file name.
+- A pattern that matches nothing is disjoint from every other.
+- Right at the budget's edge, whether a pair is decided may depend on which was added first.
+- The audit's search for a name that ties has a budget of its own for each pair.
