@@ -67,11 +67,6 @@ pub fn findings(ranking: Ranking) -> List<Finding> {
   beaters = List.filled_by(ranking.size(), id => ranking.beaters(id))
   var found = List<Finding>()
   for second in 0..ranking.size() {
-    invariant every finding in found { finding.is_true_of(ranking) }
-    invariant every j in 0..second {
-      every i in 0..j { is_reported(ranking, found, i, j) }
-    }
-
     for first in 0..second {
       invariant every finding in found { finding.is_true_of(ranking) }
       invariant every j in 0..second {
@@ -156,12 +151,6 @@ pub proof fn clean_audit_leaves_no_tie(ranking: Ranking, name: List<Char>) {
   }
 
   if findings(ranking) returns found and is_clean(found) {
-    prove every second in 0..ranking.size() {
-      every first in 0..second { is_resolved(ranking, first, second) }
-    } by {
-      clean_pair_is_resolved(ranking, found, first, second)
-    }
-
     resolved_pairs_leave_no_tie(ranking, name)
   }
 }

@@ -44,11 +44,7 @@ pub fn sample_chars(sets: [read CharSet]) -> List<Char> {
 
   // Only the first is needed. The others let a wide range be shown by a readable character.
   var samples: List<Char> = ['\0', '!', '0', 'A', 'a', 'À']
-  for at, set in sets {
-    invariant samples.has('\0') and every i in 0..at { has_edges(samples, sets[i]) }
-
-    add_edges(edit samples, set)
-  }
+  for set in sets { add_edges(edit samples, set) }
 
   proof edges_stand_for_all(sets, samples)
   samples.sort_by(char => (oddness(char), char))
@@ -69,10 +65,7 @@ fn add_edges(edit edges: List<Char>, set: CharSet) {
 
   match set {
     :literal(only) => add_range_edges(edit edges, only, only)
-    :among(ranges) | :outside(ranges) => for at, range in ranges {
-      invariant every i in 0..at { has_range_edges(edges, ranges[i].low, ranges[i].high) }
-      invariant every edge in old edges { edges.has(edge) }
-
+    :among(ranges) | :outside(ranges) => for range in ranges {
       add_range_edges(edit edges, range.low, range.high)
     }
   }

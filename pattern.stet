@@ -90,8 +90,6 @@ fn Pattern.may_end_like(self, name: [Char]) -> Bool {
   }
 
   for back in 0..@steps.size {
-    invariant @is_starless(@steps.size - back + 1, @steps.size + 1)
-
     at = @steps.size - 1 - back
     if @has_star(at + 1) { break }
     proof tail_lines_up(self, 0, at, name)
@@ -117,8 +115,6 @@ fn Pattern.starts_differently(self, other: Pattern) -> Bool {
   }
 
   for at in 0..min(@steps.size, other.steps.size) {
-    invariant @is_starless(0, at) and other.is_starless(0, at)
-
     if @has_star(at) or other.has_star(at) { break }
     if @steps[at].chars.plainly_avoids(other.steps[at].chars) {
       prove every name: List<Char> { not (@accepts(name) and other.accepts(name)) } by {

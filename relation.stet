@@ -79,14 +79,5 @@ fn check_subset(a: Pattern, b: Pattern, edit budget: Budget) -> Bool fails OverB
 fn text_of(chars: [Char]) -> Text {
   claim result.chars.remaining() == chars
 
-  text = Text.from_chars(chars)
-  spec read_back = text.chars.remaining()
-  prove read_back.map(char => Int(u32(char))) == utf8_chars(text)
-  prove read_back.size == chars.size
-  prove every i in 0..chars.size { read_back[i] == chars[i] } by {
-    prove utf8_chars(text)[i] == Int(u32(chars[i]))
-    prove utf8_chars(text)[i] == Int(u32(read_back[i]))
-  }
-
-  text
+  Text.from_chars(chars)
 }

@@ -42,10 +42,9 @@ pub fn Query.find_name(self, edit budget: Budget) -> List<Char>? fails OverBudge
   start = State { first: 0, second: 0, excluded: threads.start(@excluded) }
   var visited = Visited { nodes: [], by_positions: Map() }
   visited.add(Node { state: start, parent: 0, char: '\0' })
-  spec root = visited.nodes[0]
   var done: Size = 0
   while done < visited.nodes.size {
-    invariant done <= visited.nodes.size and visited.nodes.size > 0 and visited.nodes[0] == root
+    // The first of these is why a name that's found is right, and the second why none is missed.
     invariant @is_tree(visited.nodes)
     invariant every i in 0..done { @is_explored(visited.nodes, visited.nodes[i].state) }
     decreases budget.left
@@ -90,7 +89,6 @@ fn Query.explore(self, edit visited: Visited, parent: Size, edit budget: Budget)
   moves.sort_by_int(move => move.state.excluded.size)
   for at, move in moves {
     invariant budget.left <= old budget.left
-    invariant (old visited.nodes).is_prefix_of(visited.nodes) and @is_tree(visited.nodes)
     invariant every i in 0..at { @is_covered(visited.nodes, moves[i].state) }
 
     if not @is_redundant(visited, move.state, edit budget) {
@@ -119,8 +117,6 @@ fn Query.moves(self, state: State, edit budget: Budget) -> List<Move> fails Over
   samples = sample_chars(sets)
   var moves = List<Move>()
   for at, char in samples {
-    invariant budget.left <= old budget.left
-    invariant every move in moves { @is_move(state, move.char, move.state) }
     invariant every i in 0..at {
       every rest: List<Char> {
         if @wants_after(state, samples[i], rest) {
@@ -192,8 +188,6 @@ fn Query.add_moves(self, state: State, char: Char, edit moves: List<Move>) {
       invariant every i in first_from..first {
         has_moves(moves, i, second_from, second_to, excluded)
       }
-
-      invariant has_moves(moves, first, second_from, second, excluded)
 
       moves.push(Move { char, state: State { first, second, excluded } })
     }

@@ -51,11 +51,7 @@ pub fn advance(patterns: [Pattern], threads: [Thread], char: Char) -> List<Threa
   }
 
   var next = List<Thread>()
-  for done, thread in threads {
-    invariant every rest: List<Char> {
-      any_accepts(patterns, next, rest) == any_accepts_after(patterns, threads[..done], char, rest)
-    }
-
+  for thread in threads {
     pattern = patterns[thread.pattern]
     if pattern.allows(thread.at, char) {
       add(patterns, edit next, Thread { ..thread, at: thread.at + 1 })
@@ -86,11 +82,7 @@ pub fn is_within(patterns: [Pattern], inner: [Thread], outer: [Thread]) -> Bool 
   }
 
   var at: Size = 0
-  for done, thread in inner {
-    invariant every name: List<Char> {
-      if any_accepts(patterns, inner[..done], name) { any_accepts(patterns, outer, name) }
-    }
-
+  for thread in inner {
     at += outer[at..].find_where(other => covers(patterns, other, thread)) else return false
   }
 

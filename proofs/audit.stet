@@ -20,14 +20,6 @@ spec fn is_resolved(ranking: Ranking, first: Size, second: Size) -> Bool {
   not ranking.is_undecided(first, second) and never_tie(ranking, first, second)
 }
 
-proof fn clean_pair_is_resolved(ranking: Ranking, found: [Finding], first: Size, second: Size) {
-  require first < second < ranking.size(),
-    is_clean(found),
-    is_reported(ranking, found, first, second)
-  require every finding in found { finding.is_true_of(ranking) }
-  claim is_resolved(ranking, first, second)
-}
-
 proof fn resolved_pairs_leave_no_tie(ranking: Ranking, name: List<Char>) {
   require every second in 0..ranking.size() {
     every first in 0..second { is_resolved(ranking, first, second) }
@@ -37,7 +29,6 @@ proof fn resolved_pairs_leave_no_tie(ranking: Ranking, name: List<Char>) {
 
   if ranking.choose(name) is :tied(ids) {
     prove ranking.is_candidate(ids[0], name) and ranking.is_candidate(ids[1], name)
-    prove is_resolved(ranking, ids[0], ids[1])
   }
 
   if ranking.choose(name) is :undecided(ids) {
