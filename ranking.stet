@@ -28,6 +28,7 @@ pub fn Ranking.pattern(self, id: Size) -> read Pattern { @entries[id].pattern }
 pub fn Ranking.add(edit self, take pattern: Pattern) {
   claim @size() == (old self).size() + 1 and @pattern(@size() - 1) == old pattern
   claim every id in 0..(old self).size() { @pattern(id) == (old self).pattern(id) }
+  claim identical(@preferences, old @preferences)
 
   var entry = Entry { pattern, earlier: Map() }
   for id, other in @entries {
@@ -45,7 +46,13 @@ pub fn Ranking.add(edit self, take pattern: Pattern) {
 // undecided pair counts as a link each way, or a pattern that's added later could close a circle.
 pub fn Ranking.prefer(edit self, winner: Size, loser: Size) fails Refusal {
   require winner < @size() and loser < @size()
-  claim if succeeds { @is_preferred(winner, loser) } else { identical(self, old self) }
+  claim if fails { identical(self, old self) }
+  claim identical(self, Ranking { ..old self, preferences: @preferences })
+  claim if succeeds {
+    every pair: (Size, Size) {
+      @is_preferred(pair.0, pair.1) == (pair == (winner, loser) or (old @preferences).has(pair))
+    }
+  }
 
   if @has_chain(loser, winner, (a, b) => @is_known_to_beat(a, b)) { fail :circular }
   if @has_chain(loser, winner, (a, b) => @is_known_to_beat(a, b) or @is_undecided(a, b)) {
