@@ -37,6 +37,7 @@ pub spec fn holds(relation: Relation, a: Pattern, b: Pattern) -> Bool {
 pub fn compare(a: Pattern, b: Pattern, units: Size) -> Relation {
   claim holds(result, a, b)
   claim (result is :undecided) == decide failed OverBudget
+  claim terminates
 
   var budget = Budget.new(units)
   decide(a, b, edit budget) catch OverBudget(_) { :undecided }
