@@ -19,7 +19,7 @@ pub spec fn Finding.is_true_of(self, ranking: Ranking) -> Bool {
   match @verdict {
     :conflict(name) => is_example(name, a, b)
       and are_unranked(a, b)
-      and is_unclaimed(ranking, @first, @second, name.chars.remaining())
+      and tie_on(ranking, @first, @second, name.chars.remaining())
     :settled(name) => is_example(name, a, b)
       and are_unranked(a, b)
       and not ranking.is_undecided(@first, @second)
@@ -33,19 +33,12 @@ spec fn are_unranked(a: Pattern, b: Pattern) -> Bool {
   not (are_disjoint(a, b) or is_narrower(a, b) or is_narrower(b, a))
 }
 
-// Whether nothing that's known to beat either pattern matches the name.
-spec fn is_unclaimed(ranking: Ranking, first: Size, second: Size, name: [Char]) -> Bool {
-  every id in 0..ranking.size() {
-    if ranking.pattern(id).accepts(name) {
-      not ranking.is_known_to_beat(id, first) and not ranking.is_known_to_beat(id, second)
-    }
-  }
+spec fn tie_on(ranking: Ranking, first: Size, second: Size, name: [Char]) -> Bool {
+  ranking.is_candidate(first, name) and ranking.is_candidate(second, name)
 }
 
 spec fn never_tie(ranking: Ranking, first: Size, second: Size) -> Bool {
-  every name: List<Char> {
-    not (ranking.is_candidate(first, name) and ranking.is_candidate(second, name))
-  }
+  every name: List<Char> { not tie_on(ranking, first, second, name) }
 }
 
 spec fn needs_finding(ranking: Ranking, first: Size, second: Size) -> Bool {
@@ -64,7 +57,7 @@ pub fn findings(ranking: Ranking) -> List<Finding> {
     every first in 0..second { is_reported(ranking, result, first, second) }
   }
 
-  beaters = List.filled_by(ranking.size(), id => ranking.beaters(id))
+  challengers = List.filled_by(ranking.size(), id => ranking.challengers(id))
   var found = List<Finding>()
   for second in 0..ranking.size() {
     for first in 0..second {
@@ -75,7 +68,7 @@ pub fn findings(ranking: Ranking) -> List<Finding> {
 
       invariant every i in 0..first { is_reported(ranking, found, i, second) }
 
-      verdict = examine(ranking, beaters, first, second) else continue
+      verdict = examine(ranking, challengers, first, second) else continue
       found.push(Finding { first, second, verdict })
     }
   }
@@ -83,10 +76,10 @@ pub fn findings(ranking: Ranking) -> List<Finding> {
   found
 }
 
-fn examine(ranking: Ranking, beaters: [List<Size>], first: Size, second: Size) -> Verdict? {
-  proved require first < second < ranking.size() and beaters.size == ranking.size()
-  proved require lists_beaters(ranking, beaters[first], first),
-    lists_beaters(ranking, beaters[second], second)
+fn examine(ranking: Ranking, challengers: [List<Size>], first: Size, second: Size) -> Verdict? {
+  proved require first < second < ranking.size() and challengers.size == ranking.size()
+  proved require lists_challengers(ranking, challengers[first], first),
+    lists_challengers(ranking, challengers[second], second)
   claim (result is not none) == needs_finding(ranking, first, second)
   claim if result is some(verdict) { Finding { first, second, verdict }.is_true_of(ranking) }
 
@@ -98,50 +91,85 @@ fn examine(ranking: Ranking, beaters: [List<Size>], first: Size, second: Size) -
         return :settled(example)
       }
 
-      tie = find_tie(
-        ranking,
-        first,
-        second,
-        rivals(ranking, beaters, first, second),
-        example,
-      ) catch OverBudget(_) {
-        return :undecided(example)
+      rivals = find_rivals(ranking, challengers, first, second)
+      judge_overlap(ranking, first, second, rivals, example) catch OverBudget(_) {
+        :undecided(example)
       }
-
-      if tie is some(name) { :conflict(name) } else { :settled(example) }
     }
   }
 }
 
-// Returns the patterns that beat one of a pair, and that could take a name from its overlap.
-fn rivals(ranking: Ranking, beaters: [List<Size>], first: Size, second: Size) -> List<Pattern> {
-  proved require first < second < ranking.size() and beaters.size == ranking.size()
-  proved require lists_beaters(ranking, beaters[first], first),
-    lists_beaters(ranking, beaters[second], second)
-  claim are_rivals(ranking, first, second, result)
+// Returns the patterns that may take a name from a pair's overlap.
+fn find_rivals(
+  ranking: Ranking,
+  challengers: [List<Size>],
+  first: Size,
+  second: Size,
+) -> List<Size> {
+  proved require first < second < ranking.size() and challengers.size == ranking.size()
+  proved require lists_challengers(ranking, challengers[first], first),
+    lists_challengers(ranking, challengers[second], second)
+  claim lists_rivals(ranking, result, first, second)
 
-  ids = beaters[first].filter(id => not ranking.is_known_disjoint(id, second))
-    + beaters[second].filter(id => not ranking.is_known_disjoint(id, first))
-  ids.map(id => ranking.pattern(id))
+  challengers[first].filter(id => not ranking.is_known_disjoint(id, second))
+    + challengers[second].filter(id => not ranking.is_known_disjoint(id, first))
+}
+
+// Only the rivals that are known to win can settle an overlap, but a conflict's name has to escape
+// them all.
+fn judge_overlap(
+  ranking: Ranking,
+  first: Size,
+  second: Size,
+  rivals: [Size],
+  example: Str,
+) -> Verdict fails OverBudget {
+  proved require first < second < ranking.size() and lists_rivals(ranking, rivals, first, second)
+  proved require ranking.relation(first, second) is some(:equivalent(_) | :overlapping(_))
+  proved require is_example(example, ranking.pattern(first), ranking.pattern(second))
+  claim if succeeds {
+    Finding { first, second, verdict: result }.is_true_of(ranking)
+  }
+
+  var budget = Budget.new(ranking.budget)
+  winners =
+    rivals.filter(id => ranking.is_known_to_beat(id, first) or ranking.is_known_to_beat(id, second))
+  suspect = find_free_name(ranking, first, second, winners, example, edit budget) else {
+    proof winners_settle(ranking, first, second, winners)
+    return :settled(example)
+  }
+
+  tie = find_free_name(ranking, first, second, rivals, suspect, edit budget)
+    else return :undecided(example)
+  proof free_name_ties(ranking, first, second, rivals, tie.chars.remaining())
+  :conflict(tie)
 }
 
 // Returns a name that both patterns match and no rival does. The example that's known usually is
 // one.
-fn find_tie(ranking: Ranking, first: Size, second: Size, rivals: [Pattern], example: Str) -> Text?
-    fails OverBudget {
-  proved require first < second < ranking.size() and are_rivals(ranking, first, second, rivals)
+fn find_free_name(
+  ranking: Ranking,
+  first: Size,
+  second: Size,
+  rivals: [Size],
+  example: Str,
+  edit budget: Budget,
+) -> Text? fails OverBudget {
+  proved require first < second < ranking.size(), every id in rivals { id < ranking.size() }
   proved require is_example(example, ranking.pattern(first), ranking.pattern(second))
   claim if succeeds and result is some(name) {
-    is_example(name, ranking.pattern(first), ranking.pattern(second))
-      and is_unclaimed(ranking, first, second, name.chars.remaining())
+    is_free(ranking, first, second, rivals, name.chars.remaining())
   }
 
-  claim if succeeds and result is none { never_tie(ranking, first, second) }
+  claim if succeeds and result is none {
+    every name: List<Char> { not is_free(ranking, first, second, rivals, name) }
+  }
 
+  if rivals.is_empty() { return example }
   chars = example.char_list()
-  if not rivals.any(rival => rival.matches(chars)) { return example }
-  var budget = Budget.new(ranking.budget)
-  relation.find_example(ranking.pattern(first), ranking.pattern(second), rivals, edit budget)
+  if not rivals.any(id => ranking.pattern(id).matches(chars)) { return example }
+  excluded: List<Pattern> = rivals.map(id => ranking.pattern(id))
+  relation.find_example(ranking.pattern(first), ranking.pattern(second), excluded, edit budget)
 }
 
 // If every finding is settled, then every name that matches has one winner.

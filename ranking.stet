@@ -55,10 +55,7 @@ pub fn Ranking.prefer(edit self, winner: Size, loser: Size) fails Refusal {
   }
 
   if @has_chain(loser, winner, (a, b) => @is_known_to_beat(a, b)) { fail :circular }
-  if @has_chain(loser, winner, (a, b) => @is_known_to_beat(a, b) or @is_undecided(a, b)) {
-    fail :undecided
-  }
-
+  if @has_chain(loser, winner, (a, b) => @may_beat(a, b)) { fail :undecided }
   @preferences.add((winner, loser))
 }
 
@@ -99,6 +96,11 @@ pub fn Ranking.is_known_to_beat(self, a: Size, b: Size) -> Bool {
   @is_known_narrower(a, b) or @is_preferred(a, b)
 }
 
+// Either of an undecided pair may be the narrower.
+pub fn Ranking.may_beat(self, a: Size, b: Size) -> Bool {
+  @is_known_to_beat(a, b) or @is_undecided(a, b)
+}
+
 pub fn Ranking.is_known_disjoint(self, a: Size, b: Size) -> Bool {
   require a < @size() and b < @size()
   claim if result { relation.are_disjoint(@pattern(a), @pattern(b)) }
@@ -106,18 +108,21 @@ pub fn Ranking.is_known_disjoint(self, a: Size, b: Size) -> Bool {
   a != b and @relation(min(a, b), max(a, b)) is none
 }
 
-pub fn Ranking.beaters(self, loser: Size) -> List<Size> {
+// Returns the patterns that may take a name from this one.
+pub fn Ranking.challengers(self, loser: Size) -> List<Size> {
   require loser < @size()
-  claim every id: Size {
-    result.has(id) == (id < @size() and @is_known_to_beat(id, loser))
-  }
+  claim every id: Size { result.has(id) == @is_challenger(id, loser) }
 
   var ids = List<Size>()
   for id in 0..@size() {
-    if @is_known_to_beat(id, loser) { ids.push(id) }
+    if @is_challenger(id, loser) { ids.push(id) }
   }
 
   ids
+}
+
+pub fn Ranking.is_challenger(self, id: Size, loser: Size) -> Bool {
+  id < @size() and not @is_known_disjoint(id, loser) and @may_beat(id, loser)
 }
 
 // The rule for lookups, in terms of what's true and not of what was worked out.

@@ -1,18 +1,57 @@
 // The terms and lemmas that the audit's proofs use.
 part of audit
 
-spec fn lists_beaters(ranking: Ranking, ids: [Size], loser: Size) -> Bool {
-  every id: Size {
-    ids.has(id) == (id < ranking.size() and ranking.is_known_to_beat(id, loser))
-  }
+spec fn lists_challengers(ranking: Ranking, ids: [Size], loser: Size) -> Bool {
+  every id: Size { ids.has(id) == ranking.is_challenger(id, loser) }
 }
 
-spec fn are_rivals(ranking: Ranking, first: Size, second: Size, patterns: [Pattern]) -> Bool {
-  every name: List<Char> {
-    if ranking.pattern(first).accepts(name) and ranking.pattern(second).accepts(name) {
-      is_unclaimed(ranking, first, second, name)
-        == not (any pattern in patterns { pattern.accepts(name) })
+spec fn is_rival(ranking: Ranking, id: Size, first: Size, second: Size) -> Bool {
+  (ranking.is_challenger(id, first) and not ranking.is_known_disjoint(id, second))
+    or (ranking.is_challenger(id, second) and not ranking.is_known_disjoint(id, first))
+}
+
+spec fn lists_rivals(ranking: Ranking, ids: [Size], first: Size, second: Size) -> Bool {
+  every id: Size { ids.has(id) == is_rival(ranking, id, first, second) }
+}
+
+// Whether both patterns match the name, and none of the rivals does.
+spec fn is_free(ranking: Ranking, first: Size, second: Size, rivals: [Size], name: [Char]) -> Bool {
+  ranking.pattern(first).accepts(name)
+    and ranking.pattern(second).accepts(name)
+    and every id in rivals { not ranking.pattern(id).accepts(name) }
+}
+
+proof fn winners_settle(ranking: Ranking, first: Size, second: Size, winners: [Size]) {
+  require first < second < ranking.size()
+  require every id in winners {
+    id < ranking.size()
+      and (ranking.is_known_to_beat(id, first) or ranking.is_known_to_beat(id, second))
+  }
+
+  require every name: List<Char> { not is_free(ranking, first, second, winners, name) }
+  claim never_tie(ranking, first, second)
+}
+
+proof fn free_name_ties(
+  ranking: Ranking,
+  first: Size,
+  second: Size,
+  rivals: [Size],
+  name: List<Char>,
+) {
+  require first < second < ranking.size() and lists_rivals(ranking, rivals, first, second)
+  require is_free(ranking, first, second, rivals, name)
+  claim tie_on(ranking, first, second, name)
+
+  prove every id in 0..ranking.size() {
+    if ranking.pattern(id).accepts(name) {
+      not ranking.beats(id, first) and not ranking.beats(id, second)
     }
+  } by {
+    prove not rivals.has(id)
+    prove not are_disjoint(ranking.pattern(id), ranking.pattern(first))
+    prove not are_disjoint(ranking.pattern(id), ranking.pattern(second))
+    prove not ranking.may_beat(id, first) and not ranking.may_beat(id, second)
   }
 }
 

@@ -24,15 +24,29 @@ fn Model.is_narrower(self, a: Size, b: Size) -> Bool {
     and not model.is_within(@coverages[b], @coverages[a])
 }
 
+fn Model.are_unranked(self, a: Size, b: Size) -> Bool {
+  model.share_a_name(@coverages[a], @coverages[b])
+    and not (@is_narrower(a, b) or @is_narrower(b, a))
+}
+
 fn Model.beats(self, a: Size, b: Size) -> Bool { @is_narrower(a, b) or @preferences.has((a, b)) }
 
 fn Model.leads_to(self, a: Size, b: Size) -> Bool {
   a == b or @ids().any(next => @beats(a, next) and @leads_to(next, b))
 }
 
-fn Model.candidates(self, name: Size) -> List<Size> {
-  matching = @ids().filter(id => @coverages[id][name])
+fn Model.unbeaten(self, matching: [Size]) -> List<Size> {
   matching.filter(id => not matching.any(other => @beats(other, id)))
+}
+
+fn Model.candidates(self, name: Size) -> List<Size> {
+  @unbeaten(@ids().filter(id => @coverages[id][name]))
+}
+
+// Returns the candidates' texts, for a name that needn't be one of the short ones.
+fn Model.candidates_for(self, name: Str) -> List<Text> {
+  matching = @ids().filter(id => glob.fnmatch(@texts[id], name, glob.Options {}))
+  @unbeaten(matching).map(id => @texts[id])
 }
 
 // The model gets just the preferences that the registry accepts.
@@ -102,8 +116,7 @@ test "the audit has every overlap, and its conflicts are those that tie" (additi
   var conflicts = List<(Text, Text)>(), settled = List<(Text, Text)>()
   for b in plain.ids() {
     for a in 0..b {
-      if not model.share_a_name(plain.coverages[a], plain.coverages[b]) { continue }
-      if plain.is_narrower(a, b) or plain.is_narrower(b, a) { continue }
+      if not plain.are_unranked(a, b) { continue }
       pair = (plain.texts[a], plain.texts[b])
       if candidates.any(ids => ids.has(a) and ids.has(b)) {
         conflicts.push(pair)
@@ -126,6 +139,32 @@ test "the audit has every overlap, and its conflicts are those that tie" (additi
   for overlap in report.conflicts + report.settled {
     expect glob.fnmatch(overlap.first, overlap.example, glob.Options {})
     expect glob.fnmatch(overlap.second, overlap.example, glob.Options {})
+  }
+}
+
+test "a small budget never makes the audit wrong, or makes it miss a pair" (additions: Additions) {
+  (registry, plain) = build(additions, each(60, 120, 180, 250, 400))
+  report = registry.audit()
+  for overlap in report.conflicts {
+    candidates = plain.candidates_for(overlap.example)
+    expect candidates.has(overlap.first) and candidates.has(overlap.second)
+  }
+
+  for overlap in report.settled {
+    expect not names.any(name => {
+      candidates = plain.candidates_for(name)
+      candidates.has(overlap.first) and candidates.has(overlap.second)
+    })
+  }
+
+  listed = (report.conflicts + report.settled).map(overlap => (overlap.first, overlap.second))
+    + report.undecided.map(pair => (pair.first, pair.second))
+  for b in plain.ids() {
+    for a in 0..b {
+      if plain.are_unranked(a, b) {
+        expect listed.count(pair => pair == (plain.texts[a], plain.texts[b])) == 1
+      }
+    }
   }
 }
 

@@ -1,5 +1,5 @@
 import narrowest { Audit, Overlap, UndecidedPair }
-import ./helpers { answer, registry_of }
+import ./helpers { answer, costly_a, registry_of }
 
 test "nested and disjoint patterns need nothing" {
   expect registry_of(["*", "*.c", "*.h", "test_*.c"]).audit() == Audit {}
@@ -46,6 +46,29 @@ test "an overlap keeps its example if the search for a tie runs out of budget" {
   rivals = List.filled_by(30, n => "x{"?".repeat(n)}y") + ["x{"?".repeat(30)}*y"]
   report = registry_of(["x*", "*y"] + rivals.map(rival => rival[..]), budget: 5_000).audit()
   expect report == Audit { undecided: [UndecidedPair { first: "x*", second: "*y", example: "xy" }] }
+}
+
+test "a pair isn't a conflict if a pattern that may be narrower takes all of its names" {
+  patterns: List<Str> = ["a*", "*z", "{costly_a}*z"]
+  registry = registry_of(patterns, budget: 1000)
+  expect registry.lookup("az") is :undecided(_)
+  expect registry.audit().conflicts == []
+  expect registry.audit().undecided.has(UndecidedPair { first: "a*", second: "*z", example: "az" })
+  expect registry_of(patterns).audit()
+    == Audit { settled: [Overlap { first: "a*", second: "*z", example: "az" }] }
+}
+
+test "a conflict's example avoids the names of a pattern that may be narrower" {
+  // This is enough for one search past the costly set, but not for a whole comparison.
+  registry = registry_of(["a*", "*z", "{costly_a}z"], budget: 8000)
+  expect registry.lookup("az") is :undecided(_)
+  expect registry.audit().conflicts == [Overlap { first: "a*", second: "*z", example: "aaz" }]
+  expect answer(registry, "aaz") == "tied a* *z"
+}
+
+test "a pair that a narrower pattern settles stays settled beside an undecided one" {
+  report = registry_of(["a*", "*z", "a*z", "{costly_a}*z"], budget: 1000).audit()
+  expect report.settled == [Overlap { first: "a*", second: "*z", example: "az" }]
 }
 
 test "the default budget decides all that's asked of elaborate real patterns" {

@@ -1,5 +1,8 @@
 import narrowest { Match, Registry }
 
+// Matches only an a, but takes hundreds of units of a budget each time that it's looked at.
+pub const costly_a: Text = "[{"a".repeat(300)}]"
+
 // Each pattern's value is its position in the list.
 pub fn registry_of(patterns: [Str], budget: Size = narrowest.default_budget) -> Registry<Int> {
   var registry = Registry<Int>.new(budget)
