@@ -4,7 +4,7 @@ part proofs/audit
 
 import ./budget { Budget, OverBudget }
 import ./pattern { Pattern }
-import ./ranking { Ranking }
+import ./ranking { Ranking, undecided_means_too_hard }
 import ./relation { are_disjoint, is_example, is_narrower }
 
 // Each Text is a name that both patterns match.
@@ -24,7 +24,12 @@ pub spec fn Finding.is_true_of(self, ranking: Ranking) -> Bool {
       and are_unranked(a, b)
       and not ranking.is_undecided(@first, @second)
       and never_tie(ranking, @first, @second)
-    :undecided(example) => if example is some(name) { is_example(name, a, b) } else { true }
+    :undecided(none) => relation.is_too_hard(a, b, ranking.budget)
+    :undecided(some(name)) => is_example(name, a, b)
+      and are_unranked(a, b)
+      and not (ranking.is_preferred(@first, @second) or ranking.is_preferred(@second, @first))
+      and (hangs_on_a_doubt(ranking, @first, @second)
+        or is_too_hard_to_judge(ranking, @first, @second, name))
   }
 }
 
@@ -39,6 +44,48 @@ spec fn tie_on(ranking: Ranking, first: Size, second: Size, name: [Char]) -> Boo
 
 spec fn never_tie(ranking: Ranking, first: Size, second: Size) -> Bool {
   every name: List<Char> { not tie_on(ranking, first, second, name) }
+}
+
+// Whether the two tie on this name, going by just the comparisons that were decided.
+spec fn seem_to_tie_on(ranking: Ranking, first: Size, second: Size, name: [Char]) -> Bool {
+  ranking.pattern(first).accepts(name)
+    and ranking.pattern(second).accepts(name)
+    and every id in 0..ranking.size() {
+      if ranking.pattern(id).accepts(name) {
+        not ranking.is_known_to_beat(id, first) and not ranking.is_known_to_beat(id, second)
+      }
+    }
+}
+
+// Whether the name matches a pattern that couldn't be compared with one of the two.
+spec fn is_in_doubt(ranking: Ranking, first: Size, second: Size, name: [Char]) -> Bool {
+  any id in 0..ranking.size() {
+    ranking.pattern(id).accepts(name)
+      and (ranking.is_undecided(id, first) or ranking.is_undecided(id, second))
+  }
+}
+
+// Whether some names seem to tie, but all of them are in doubt.
+spec fn hangs_on_a_doubt(ranking: Ranking, first: Size, second: Size) -> Bool {
+  (any name: List<Char> { seem_to_tie_on(ranking, first, second, name) })
+    and every name: List<Char> {
+      if seem_to_tie_on(ranking, first, second, name) { is_in_doubt(ranking, first, second, name) }
+    }
+}
+
+// Whether the search for a name that ties exceeds its budget.
+spec fn is_too_hard_to_judge(ranking: Ranking, first: Size, second: Size, example: Str) -> Bool {
+  first < second < ranking.size()
+    and is_example(example, ranking.pattern(first), ranking.pattern(second))
+    and ranking.challengers(first) returns _
+    and ranking.challengers(second) returns _
+    and judge_overlap(
+      ranking,
+      first,
+      second,
+      find_rivals(ranking, first, second, ranking.challengers(first), ranking.challengers(second)),
+      example,
+    ) fails OverBudget
 }
 
 spec fn needs_finding(ranking: Ranking, first: Size, second: Size) -> Bool {
@@ -78,11 +125,14 @@ pub fn findings(ranking: Ranking) -> List<Finding> {
 
 fn examine(ranking: Ranking, challengers: [List<Size>], first: Size, second: Size) -> Verdict? {
   proved require first < second < ranking.size() and challengers.size == ranking.size()
-  proved require lists_challengers(ranking, challengers[first], first),
-    lists_challengers(ranking, challengers[second], second)
+  proved require ranking.challengers(first) returns _
+    and challengers[first] == ranking.challengers(first)
+  proved require ranking.challengers(second) returns _
+    and challengers[second] == ranking.challengers(second)
   claim (result is not none) == needs_finding(ranking, first, second)
   claim if result is some(verdict) { Finding { first, second, verdict }.is_true_of(ranking) }
 
+  proof undecided_means_too_hard(ranking, first, second)
   match try ranking.relation(first, second) {
     :narrower | :wider | :disjoint => none
     :undecided => :undecided(none)
@@ -91,7 +141,7 @@ fn examine(ranking: Ranking, challengers: [List<Size>], first: Size, second: Siz
         return :settled(example)
       }
 
-      rivals = find_rivals(ranking, challengers, first, second)
+      rivals = find_rivals(ranking, first, second, challengers[first], challengers[second])
       judge_overlap(ranking, first, second, rivals, example) catch OverBudget(_) {
         :undecided(example)
       }
@@ -99,20 +149,21 @@ fn examine(ranking: Ranking, challengers: [List<Size>], first: Size, second: Siz
   }
 }
 
-// Returns the patterns that may take a name from a pair's overlap.
+// Returns those of a pair's challengers that may take a name from its overlap.
 fn find_rivals(
   ranking: Ranking,
-  challengers: [List<Size>],
   first: Size,
   second: Size,
+  of_first: [Size],
+  of_second: [Size],
 ) -> List<Size> {
-  proved require first < second < ranking.size() and challengers.size == ranking.size()
-  proved require lists_challengers(ranking, challengers[first], first),
-    lists_challengers(ranking, challengers[second], second)
+  proved require first < second < ranking.size()
+  proved require lists_challengers(ranking, of_first, first),
+    lists_challengers(ranking, of_second, second)
   claim lists_rivals(ranking, result, first, second)
 
-  challengers[first].filter(id => not ranking.is_known_disjoint(id, second))
-    + challengers[second].filter(id => not ranking.is_known_disjoint(id, first))
+  of_first.filter(id => not ranking.is_known_disjoint(id, second))
+    + of_second.filter(id => not ranking.is_known_disjoint(id, first))
 }
 
 // Only the rivals that are known to win can settle an overlap, but a conflict's name has to escape
@@ -125,11 +176,19 @@ fn judge_overlap(
   example: Str,
 ) -> Verdict fails OverBudget {
   proved require first < second < ranking.size() and lists_rivals(ranking, rivals, first, second)
-  proved require ranking.relation(first, second) is some(:equivalent(_) | :overlapping(_))
   proved require is_example(example, ranking.pattern(first), ranking.pattern(second))
   claim if succeeds {
-    Finding { first, second, verdict: result }.is_true_of(ranking)
+    match result {
+      :conflict(name) => tie_on(ranking, first, second, name.chars.remaining())
+      :settled(name) => name == example and never_tie(ranking, first, second)
+      :undecided(name) => name == example and hangs_on_a_doubt(ranking, first, second)
+    }
   }
+
+  // It only gives up when it has spent a whole budget.
+  claim fails == Budget.spend failed OverBudget
+  claim before Budget.new(units) { units == ranking.budget }
+  claim Budget.new.calls.size == 1
 
   var budget = Budget.new(ranking.budget)
   winners =
@@ -139,8 +198,12 @@ fn judge_overlap(
     return :settled(example)
   }
 
-  tie = find_free_name(ranking, first, second, rivals, suspect, edit budget)
-    else return :undecided(example)
+  tie = find_free_name(ranking, first, second, rivals, suspect, edit budget) else {
+    proof rivals_leave_a_doubt(ranking, first, second, rivals)
+    proof free_name_seems_to_tie(ranking, first, second, winners, suspect.chars.remaining())
+    return :undecided(example)
+  }
+
   proof free_name_ties(ranking, first, second, rivals, tie.chars.remaining())
   :conflict(tie)
 }

@@ -5,7 +5,11 @@ pub type Budget { pub readonly left: Size }
 
 pub data OverBudget {}
 
-pub fn Budget.new(units: Size) -> Budget { Budget { left: units } }
+pub fn Budget.new(units: Size) -> Budget {
+  claim result.left == units
+
+  Budget { left: units }
+}
 
 // Call this before doing the work.
 pub fn Budget.spend(edit self, units: Size) fails OverBudget {

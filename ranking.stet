@@ -10,6 +10,8 @@ type Entry { pattern: Pattern, earlier: Map<Size, Relation> }
 pub type Ranking { pub readonly budget: Size, entries: List<Entry>, preferences: Set<(Size, Size)> }
   // All that's recorded about two patterns is true.
   claim every later, entry in @entries { entry.is_true_of(@entries[..later]) }
+  // A pair is only left undecided if comparing it exceeds the budget.
+  claim every later, entry in @entries { entry.has_tried(@entries[..later], @budget) }
 
 // Each list of ids is in increasing order.
 pub type Choice = unmatched | found(Size) | tied(List<Size>) | undecided(List<Size>)
@@ -28,11 +30,12 @@ pub fn Ranking.pattern(self, id: Size) -> read Pattern { @entries[id].pattern }
 pub fn Ranking.add(edit self, take pattern: Pattern) {
   claim @size() == (old self).size() + 1 and @pattern(@size() - 1) == old pattern
   claim every id in 0..(old self).size() { @pattern(id) == (old self).pattern(id) }
-  claim identical(@preferences, old @preferences)
+  claim identical(@preferences, old @preferences) and @budget == old @budget
 
   var entry = Entry { pattern, earlier: Map() }
   for id, other in @entries {
     invariant entry.pattern == old pattern and entry.is_true_of(@entries[..id])
+    invariant entry.has_tried(@entries[..id], @budget)
     invariant every known, _ in entry.earlier { known < id }
 
     found = relation.compare(other.pattern, entry.pattern, @budget)
@@ -90,6 +93,12 @@ pub fn Ranking.is_known_narrower(self, a: Size, b: Size) -> Bool {
 
 pub fn Ranking.is_undecided(self, a: Size, b: Size) -> Bool {
   a != b and @relation(min(a, b), max(a, b)) is some(:undecided)
+}
+
+pub proof fn undecided_means_too_hard(ranking: Ranking, earlier: Size, later: Size) {
+  require earlier < later < ranking.size()
+  claim ranking.is_undecided(earlier, later)
+    == relation.is_too_hard(ranking.pattern(earlier), ranking.pattern(later), ranking.budget)
 }
 
 pub fn Ranking.is_known_to_beat(self, a: Size, b: Size) -> Bool {
@@ -229,6 +238,12 @@ fn Ranking.matching(self, name: [Char]) -> List<Size> {
 spec fn Entry.is_true_of(self, others: [Entry]) -> Bool {
   every id, other in others {
     relation.holds(@earlier.get(id) else :disjoint, other.pattern, @pattern)
+  }
+}
+
+spec fn Entry.has_tried(self, others: [Entry], budget: Size) -> Bool {
+  every id, other in others {
+    (@earlier.get(id) is some(:undecided)) == relation.is_too_hard(other.pattern, @pattern, budget)
   }
 }
 

@@ -36,11 +36,19 @@ pub spec fn holds(relation: Relation, a: Pattern, b: Pattern) -> Bool {
 
 pub fn compare(a: Pattern, b: Pattern, units: Size) -> Relation {
   claim holds(result, a, b)
-  claim (result is :undecided) == decide failed OverBudget
+  claim (result is :undecided) == Budget.spend failed OverBudget
+  claim before Budget.new(given) { given == units }
+  claim Budget.new.calls.size == 1
   claim terminates
 
   var budget = Budget.new(units)
   decide(a, b, edit budget) catch OverBudget(_) { :undecided }
+}
+
+pub spec fn is_too_hard(a: Pattern, b: Pattern, units: Size) -> Bool {
+  opaque
+
+  compare(a, b, units) returns _ and compare(a, b, units) is :undecided
 }
 
 fn decide(a: Pattern, b: Pattern, edit budget: Budget) -> Relation fails OverBudget {

@@ -32,6 +32,25 @@ proof fn winners_settle(ranking: Ranking, first: Size, second: Size, winners: [S
   claim never_tie(ranking, first, second)
 }
 
+proof fn matching_challenger_is_rival(
+  ranking: Ranking,
+  first: Size,
+  second: Size,
+  id: Size,
+  name: List<Char>,
+) {
+  require first < second < ranking.size() and id < ranking.size()
+  require ranking.pattern(first).accepts(name) and ranking.pattern(second).accepts(name)
+  require ranking.pattern(id).accepts(name)
+  claim is_rival(ranking, id, first, second)
+    == (ranking.may_beat(id, first) or ranking.may_beat(id, second))
+  claim if ranking.beats(id, first) { ranking.may_beat(id, first) }
+  claim if ranking.beats(id, second) { ranking.may_beat(id, second) }
+
+  prove not are_disjoint(ranking.pattern(id), ranking.pattern(first))
+  prove not are_disjoint(ranking.pattern(id), ranking.pattern(second))
+}
+
 proof fn free_name_ties(
   ranking: Ranking,
   first: Size,
@@ -49,9 +68,44 @@ proof fn free_name_ties(
     }
   } by {
     prove not rivals.has(id)
-    prove not are_disjoint(ranking.pattern(id), ranking.pattern(first))
-    prove not are_disjoint(ranking.pattern(id), ranking.pattern(second))
-    prove not ranking.may_beat(id, first) and not ranking.may_beat(id, second)
+    matching_challenger_is_rival(ranking, first, second, id, name)
+  }
+}
+
+proof fn free_name_seems_to_tie(
+  ranking: Ranking,
+  first: Size,
+  second: Size,
+  winners: [Size],
+  name: List<Char>,
+) {
+  require first < second < ranking.size(), every id in winners { id < ranking.size() }
+  require every id in 0..ranking.size() {
+    if is_rival(ranking, id, first, second)
+        and (ranking.is_known_to_beat(id, first) or ranking.is_known_to_beat(id, second)) {
+      winners.has(id)
+    }
+  }
+
+  require is_free(ranking, first, second, winners, name)
+  claim seem_to_tie_on(ranking, first, second, name)
+
+  prove every id in 0..ranking.size() {
+    if ranking.pattern(id).accepts(name) {
+      not ranking.is_known_to_beat(id, first) and not ranking.is_known_to_beat(id, second)
+    }
+  } by {
+    prove not winners.has(id)
+    matching_challenger_is_rival(ranking, first, second, id, name)
+  }
+}
+
+proof fn rivals_leave_a_doubt(ranking: Ranking, first: Size, second: Size, rivals: [Size]) {
+  require first < second < ranking.size(),
+    every id in rivals { is_rival(ranking, id, first, second) }
+  require every name: List<Char> { not is_free(ranking, first, second, rivals, name) }
+  claim every name: List<Char> {
+    if seem_to_tie_on(ranking, first, second, name) { is_in_doubt(ranking, first, second, name) }
   }
 }
 

@@ -1,7 +1,7 @@
 // Runs random additions and preferences through a Registry, and checks it on every short name
 // against a model that knows a pattern only by which of those names it matches.
 import glob
-import narrowest { Registry }
+import narrowest { Registry, UndecidedPair }
 import ../model { Piece }
 
 const names: List<Text> = model.all_names(5)
@@ -164,6 +164,18 @@ test "a small budget never makes the audit wrong, or makes it miss a pair" (addi
       if plain.are_unranked(a, b) {
         expect listed.count(pair => pair == (plain.texts[a], plain.texts[b])) == 1
       }
+    }
+  }
+}
+
+test "a pair is undecided with no example just if comparing it is" (additions: Additions) {
+  budget = each(0, 60, 120, 180, 250)
+  (registry, plain) = build(additions, budget)
+  undecided = registry.audit().undecided
+  for at, second in plain.texts {
+    for first in plain.texts[..at] {
+      expect undecided.has(UndecidedPair { first, second, example: none })
+        == (narrowest.compare(first, second, budget) is :undecided)
     }
   }
 }
