@@ -57,8 +57,11 @@ pub fn Ranking.prefer(edit self, winner: Size, loser: Size) fails Refusal {
     }
   }
 
-  if @has_chain(loser, winner, (a, b) => @is_known_to_beat(a, b)) { fail :circular }
-  if @has_chain(loser, winner, (a, b) => @may_beat(a, b)) { fail :undecided }
+  if not @is_known_to_beat(winner, loser) {
+    if @has_chain(loser, winner, (a, b) => @is_known_to_beat(a, b)) { fail :circular }
+    if @has_chain(loser, winner, (a, b) => @may_beat(a, b)) { fail :undecided }
+  }
+
   @preferences.add((winner, loser))
 }
 

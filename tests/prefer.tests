@@ -1,5 +1,5 @@
 import narrowest { BadPreference, UnknownPattern }
-import ./helpers { answer, registry_of }
+import ./helpers { answer, costly_a, registry_of }
 
 test "a preference breaks a tie, and leaves other names alone" {
   var registry = registry_of(["test_*", "*.txt"])
@@ -47,6 +47,15 @@ test "a preference can't close a circle, even one that goes through containment"
 test "a preference is refused if the loser might be narrower" {
   var registry = registry_of(["*.txt", "test_*.txt"], budget: 10)
   expect registry.prefer("*.txt", over: "test_*.txt") fails BadPreference { reason: :undecided, .. }
+}
+
+test "a preference that already holds is accepted, even beside undecided pairs" {
+  var registry = registry_of(["a*", "*z", "ab*"], budget: 1000)
+  registry.prefer("a*", over: "*z")
+  registry.add("{costly_a}*z", 3)
+  (winner, loser) = each(("a*", "*z"), ("ab*", "a*"))
+  expect registry.prefer(winner, over: loser) succeeds
+  expect registry.prefer(loser, over: winner) fails BadPreference { reason: :circular, .. }
 }
 
 test "both patterns have to be there" {
