@@ -1,17 +1,27 @@
 // Keeps how each pattern relates to every other, and chooses among those that match a name. A
 // pattern's id is the number of patterns that were added before it.
+part proofs/ranking
+
 import ./pattern { Pattern }
-import ./relation { Relation, is_narrower }
+import ./relation { Relation, is_inside, is_narrower }
 
 // Most pairs are disjoint, so those are left out of the Map.
 type Entry { pattern: Pattern, earlier: Map<Size, Relation> }
 
 // Each preference is a winner's id and then a loser's.
-pub type Ranking { pub readonly budget: Size, entries: List<Entry>, preferences: Set<(Size, Size)> }
+type Preferences = Set<(Size, Size)>
+
+pub type Ranking { pub readonly budget: Size, entries: List<Entry>, preferences: Preferences }
   // All that's recorded about two patterns is true.
   claim every later, entry in @entries { entry.is_true_of(@entries[..later]) }
   // A pair is only left undecided if comparing it exceeds the budget.
   claim every later, entry in @entries { entry.has_tried(@entries[..later], @budget) }
+  claim every pair in @preferences { pair.0 < @entries.size and pair.1 < @entries.size }
+  // No patterns beat each other in a circle, even by containment that wasn't worked out.
+  claim has_no_circle(@entries, @preferences)
+
+// Whether a chain has only the links that are known, or also each undecided pair, both ways.
+pub type Links = known | possible
 
 // Each list of ids is in increasing order.
 pub type Choice = unmatched | found(Size) | tied(List<Size>) | undecided(List<Size>)
@@ -42,7 +52,11 @@ pub fn Ranking.add(edit self, take pattern: Pattern) {
     if found is not :disjoint { entry.earlier[id] = found }
   }
 
+  spec before = @entries
   @entries.push(entry)
+  prove every ids: List<Size> { not is_circle(@entries, @preferences, ids) } by {
+    adding_closes_no_circle(before, @entries, @preferences, ids)
+  }
 }
 
 // If patterns beat each other in a circle, a name that they all match would have no candidate. An
@@ -57,23 +71,82 @@ pub fn Ranking.prefer(edit self, winner: Size, loser: Size) fails Refusal {
     }
   }
 
+  claim match (old self).refusal(winner, loser) {
+    none => succeeds
+    some(:circular) => fails :circular
+    some(:undecided) => fails :undecided
+  }
+
+  spec before = self
   if not @is_known_to_beat(winner, loser) {
-    if @has_chain(loser, winner, (a, b) => @is_known_to_beat(a, b)) { fail :circular }
-    if @has_chain(loser, winner, (a, b) => @may_beat(a, b)) { fail :undecided }
+    if @has_chain(loser, winner, :known) { fail :circular }
+    if @has_chain(loser, winner, :possible) { fail :undecided }
   }
 
   @preferences.add((winner, loser))
+  proof allowed_preference_is_safe(before, @preferences, winner, loser)
 }
 
-fn Ranking.has_chain(self, start: Size, end: Size, is_link: fn(Size, Size) -> Bool) -> Bool {
+// The rule for preferences: why one is refused, or none if it's accepted.
+pub spec fn Ranking.refusal(self, winner: Size, loser: Size) -> Refusal? {
+  if @is_link(winner, loser, :known) { return none }
+  if @leads_to(loser, winner, :known) { return :circular }
+  if @leads_to(loser, winner, :possible) { :undecided } else { none }
+}
+
+// A chain of links leads from one pattern to another just if nothing cuts the second off.
+pub spec fn Ranking.leads_to(self, start: Size, end: Size, links: Links) -> Bool {
+  every ids: List<Size> { not @cuts_off(ids, start, end, links) }
+}
+
+// Whether these ids include the end but not the start, and no link leads into them from outside.
+spec fn Ranking.cuts_off(self, ids: [Size], start: Size, end: Size, links: Links) -> Bool {
+  ids.has(end) and not ids.has(start) and @is_sealed(ids, links)
+}
+
+spec fn Ranking.is_sealed(self, ids: [Size], links: Links) -> Bool {
+  every id in ids {
+    every other in 0..@size() {
+      if @is_link(other, id, links) { ids.has(other) }
+    }
+  }
+}
+
+fn Ranking.has_chain(self, start: Size, end: Size, links: Links) -> Bool {
+  require start < @size() and end < @size()
+  claim result == @leads_to(start, end, links)
+
   var unseen = List<Size>.filled_by(@size(), id => id), waiting: List<Size> = [start]
+  prove unseen[end] == end
+  unseen.retain(id => id != start)
   while waiting.pop() is some(id) {
+    invariant not unseen.has(start) and (unseen.has(end) or waiting.has(end))
+    invariant every reached in waiting { @leads_to(start, reached, links) }
+    invariant every next in unseen {
+      every other in 0..@size() {
+        if @is_link(other, next, links) { unseen.has(other) or waiting.has(other) }
+      }
+    }
+
     if id == end { return true }
-    waiting.append(unseen.filter(next => is_link(id, next)))
-    unseen.retain(next => not is_link(id, next))
+    prove @leads_to(start, id, links)
+    prove every next in unseen {
+      if @is_link(id, next, links) { @leads_to(start, next, links) }
+    }
+
+    waiting.append(unseen.filter(next => @is_link(id, next, links)))
+    unseen.retain(next => not @is_link(id, next, links))
   }
 
+  prove @cuts_off(unseen, start, end, links)
   false
+}
+
+fn Ranking.is_link(self, a: Size, b: Size, links: Links) -> Bool {
+  a < @size() and b < @size() and match links {
+    :known => @is_known_to_beat(a, b)
+    :possible => @may_beat(a, b)
+  }
 }
 
 pub fn Ranking.is_preferred(self, a: Size, b: Size) -> Bool { @preferences.has((a, b)) }
@@ -85,11 +158,8 @@ pub fn Ranking.relation(self, earlier: Size, later: Size) -> read Relation? {
 
 pub fn Ranking.is_known_narrower(self, a: Size, b: Size) -> Bool {
   require a < @size() and b < @size()
-  claim if result { is_narrower(@pattern(a), @pattern(b)) }
-  claim if is_narrower(@pattern(a), @pattern(b))
-      and not relation.are_disjoint(@pattern(a), @pattern(b)) {
-    result or @is_undecided(a, b)
-  }
+  claim if result { is_inside(@pattern(a), @pattern(b)) }
+  claim if is_inside(@pattern(a), @pattern(b)) { result or @is_undecided(a, b) }
 
   if a < b { @relation(a, b) is some(:narrower) } else { b < a and @relation(b, a) is some(:wider) }
 }
@@ -182,16 +252,18 @@ pub fn Ranking.choose(self, name: [Char]) -> Choice {
   matches = @matching(name)
   if matches.is_empty() { return :unmatched }
   leaders = @unbeaten(matches)
-  if leaders.is_empty() {
-    panic("`prefer` lets no patterns beat each other in a circle")
-  }
-
+  prove not leaders.is_empty() by { some_pattern_is_unbeaten(self, matches) }
   prove every id: Size {
     if @is_candidate(id, name) { leaders.has(id) }
   }
 
   if @has_doubt(leaders, matches) { return :undecided(@with_doubts(leaders, matches)) }
-  prove every id in leaders { @is_candidate(id, name) }
+  prove every id in leaders { @is_candidate(id, name) } by {
+    prove every other in matches { not @beats(other, id) } by {
+      beating_is_noticed(self, other, id, name)
+    }
+  }
+
   if leaders is [winner] { :found(winner) } else { :tied(leaders) }
 }
 
@@ -236,6 +308,25 @@ fn Ranking.matching(self, name: [Char]) -> List<Size> {
   }
 
   ids
+}
+
+spec fn has_no_circle(entries: [Entry], preferences: Preferences) -> Bool {
+  every ids: List<Size> { not is_circle(entries, preferences, ids) }
+}
+
+// Whether each of these patterns is beaten by one of them.
+spec fn is_circle(entries: [Entry], preferences: Preferences, ids: [Size]) -> Bool {
+  opaque
+
+  not ids.is_empty() and every id in ids {
+    any other in ids { outranks(entries, preferences, other, id) }
+  }
+}
+
+spec fn outranks(entries: [Entry], preferences: Preferences, a: Size, b: Size) -> Bool {
+  a < entries.size
+    and b < entries.size
+    and (is_inside(entries[a].pattern, entries[b].pattern) or preferences.has((a, b)))
 }
 
 spec fn Entry.is_true_of(self, others: [Entry]) -> Bool {

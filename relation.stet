@@ -18,6 +18,15 @@ pub spec fn are_disjoint(a: Pattern, b: Pattern) -> Bool {
   every name: List<Char> { not (a.accepts(name) and b.accepts(name)) }
 }
 
+// The same as being narrower, unless `a` matches nothing.
+pub spec fn is_inside(a: Pattern, b: Pattern) -> Bool {
+  is_narrower(a, b) and not are_disjoint(a, b)
+}
+
+pub proof fn inside_is_transitive(a: Pattern, b: Pattern, c: Pattern) {
+  claim if is_inside(a, b) and is_inside(b, c) { is_inside(a, c) }
+}
+
 pub spec fn is_example(name: Str, a: Pattern, b: Pattern) -> Bool {
   a.accepts(name.chars.remaining()) and b.accepts(name.chars.remaining())
 }
@@ -25,8 +34,8 @@ pub spec fn is_example(name: Str, a: Pattern, b: Pattern) -> Bool {
 // What each answer means.
 pub spec fn holds(relation: Relation, a: Pattern, b: Pattern) -> Bool {
   match relation {
-    :narrower => is_narrower(a, b)
-    :wider => is_narrower(b, a)
+    :narrower => is_inside(a, b)
+    :wider => is_inside(b, a)
     :equivalent(name) => is_example(name, a, b) and is_subset(a, b) and is_subset(b, a)
     :overlapping(name) => is_example(name, a, b) and not is_subset(a, b) and not is_subset(b, a)
     :disjoint => are_disjoint(a, b)

@@ -47,8 +47,8 @@ proof fn matching_challenger_is_rival(
   claim if ranking.beats(id, first) { ranking.may_beat(id, first) }
   claim if ranking.beats(id, second) { ranking.may_beat(id, second) }
 
-  prove not are_disjoint(ranking.pattern(id), ranking.pattern(first))
-  prove not are_disjoint(ranking.pattern(id), ranking.pattern(second))
+  beating_is_noticed(ranking, id, first, name)
+  beating_is_noticed(ranking, id, second, name)
 }
 
 proof fn free_name_ties(

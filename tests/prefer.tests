@@ -49,6 +49,22 @@ test "a preference is refused if the loser might be narrower" {
   expect registry.prefer("*.txt", over: "test_*.txt") fails BadPreference { reason: :undecided, .. }
 }
 
+test "a preference can't close a circle through containment that's undecided" {
+  inner = "{costly_a}b*"
+  var registry = registry_of([inner, "a*", "c*"], budget: 1000)
+  registry.prefer("a*", over: "c*")
+  expect registry.prefer("c*", over: inner) fails BadPreference { reason: :undecided, .. }
+}
+
+test "a pattern that's added between two others closes no circle" {
+  var registry = registry_of(["abc*", "a*", "*z"])
+  registry.prefer("abc*", over: "*z")
+  registry.prefer("*z", over: "a*")
+  registry.add("ab*", 3)
+  expect answer(registry, "abcz") == "found abc*"
+  expect answer(registry, "abz") == "tied *z ab*"
+}
+
 test "a preference that already holds is accepted, even beside undecided pairs" {
   var registry = registry_of(["a*", "*z", "ab*"], budget: 1000)
   registry.prefer("a*", over: "*z")
