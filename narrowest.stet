@@ -140,7 +140,7 @@ pub fn Registry.audit(self) -> Audit {
 }
 
 // Returns every pattern, each after all of its parents. Preferences play no part. A pair that the
-// audit calls undecided isn't linked, and may put a pattern ahead of a parent.
+// audit calls undecided isn't linked, so a parent may then have a pattern in between after all.
 pub fn Registry.hierarchy(self) -> List<Placement> {
   hierarchy.arrange(@ranking).map(place => Placement {
     pattern: @entries[place.id].pattern,

@@ -194,3 +194,17 @@ test "the hierarchy links each pattern to its nearest containers, which come fir
     expect place.parents.all(parent => places[..at].any(earlier => earlier.pattern == parent))
   }
 }
+
+test "a small budget never gives a false parent, or puts one after its child" (
+  additions: Additions,
+) {
+  (registry, plain) = build(additions, 40 * each(2..10))
+  places = registry.hierarchy()
+  expect places.map(place => place.pattern).sorted() == plain.texts.sorted()
+  for at, place in places {
+    for parent in place.parents {
+      expect plain.is_narrower(try plain.texts.find(place.pattern), try plain.texts.find(parent))
+      expect places[..at].any(earlier => earlier.pattern == parent)
+    }
+  }
+}

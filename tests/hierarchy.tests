@@ -1,7 +1,9 @@
-import ./helpers { registry_of }
+import narrowest
+import ./helpers { costly_a, registry_of }
 
-fn outline(patterns: [Str]) -> List<Text> {
-  registry_of(patterns).hierarchy().map(place => "{place.pattern} in ({place.parents.join(" ")})")
+fn outline(patterns: [Str], budget: Size = narrowest.default_budget) -> List<Text> {
+  places = registry_of(patterns, budget).hierarchy()
+  places.map(place => "{place.pattern} in ({place.parents.join(" ")})")
 }
 
 test "each pattern comes after its nearest containers, and names only those" {
@@ -23,4 +25,20 @@ test "a preference doesn't change the hierarchy" {
   before = registry.hierarchy()
   registry.prefer("a*", over: "*z")
   expect registry.hierarchy() == before
+}
+
+test "an undecided pair isn't linked" {
+  expect outline(["test_*.txt", "*.txt"], budget: 10) == ["test_*.txt in ()", "*.txt in ()"]
+}
+
+test "a pattern comes after its parent, even if it couldn't be compared with a grandparent" {
+  child = "{costly_a}b"
+  expect narrowest.compare(child, "*?*?*", budget: 7500) == :undecided
+  expect outline([child, "a?", "*a*", "*?*?*", "??"], budget: 7500)
+    == ["*a* in ()", "*?*?* in ()", "?? in (*?*?*)", "a? in (*a* ??)", "{child} in (a?)"]
+}
+
+test "a pattern that matches nothing has no parent" {
+  nothing = "[!\0-\u{10ffff}]"
+  expect outline([nothing, "*"]) == ["{nothing} in ()", "* in ()"]
 }
