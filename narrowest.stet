@@ -7,7 +7,7 @@ pub module
 
 import ./audit
 import ./hierarchy
-import ./ranking { Ranking }
+import ./ranking { Choice, Ranking }
 import ./relation
 import ./syntax
 
@@ -80,21 +80,44 @@ pub type Registry<Value: Owned> {
   entries: List<Entry<Value>>,
   ids: Map<Text, Size>,
 }
+  // The ranking has just the patterns that the entries' texts spell.
+  claim @entries.size == @ranking.size()
+  claim every id, entry in @entries { syntax.spells(entry.pattern, @ranking.pattern(id)) }
+  // Each text leads to its own entry, and no other text leads to any.
+  claim every id, entry in @entries { @ids.get(entry.pattern) == id }
+  claim every text, id in @ids { id < @entries.size and @entries[id].pattern == text }
 
 // Says how the first pattern stands to the second.
 pub fn compare(first: Str, second: Str, budget: Size = default_budget) -> Relation
     fails BadPattern {
+  claim fails == (syntax.parse(first) fails BadPattern or syntax.parse(second) fails BadPattern)
+  claim if succeeds and syntax.parse(first) returns a and syntax.parse(second) returns b {
+    relation.holds(result, a, b) and (result is :undecided) == relation.is_too_hard(a, b, budget)
+  }
+
   relation.compare(syntax.parse(first), syntax.parse(second), budget)
 }
 
 // The budget is for each comparison of two patterns.
 pub fn Registry.new(budget: Size = default_budget) -> Registry<Value> {
+  claim result.entries.is_empty() and result.ranking.budget == budget
+
   Registry { ranking: Ranking.new(budget), entries: [], ids: Map() }
 }
 
 // Compares the pattern with each one that's there already. A failure changes nothing.
 pub fn Registry.add(edit self, pattern: Str, take value: Value) fails BadPattern | Duplicate {
   claim if fails { identical(self, old self) }
+  claim (fails Duplicate) == (old @ids).has(pattern)
+  claim fails == ((old @ids).has(pattern) or syntax.parse(pattern) fails BadPattern)
+  claim if succeeds {
+    identical(@entries, old @entries + [Entry { pattern, value: old value }])
+  }
+
+  claim @ranking.budget == old @ranking.budget
+  claim every pair: (Size, Size) {
+    @ranking.is_preferred(pair.0, pair.1) == (old @ranking).is_preferred(pair.0, pair.1)
+  }
 
   if @ids.has(pattern) { fail Duplicate { pattern } }
   parsed = syntax.parse(pattern)
@@ -107,6 +130,18 @@ pub fn Registry.add(edit self, pattern: Str, take value: Value) fails BadPattern
 // narrower one, and a failure changes nothing.
 pub fn Registry.prefer(edit self, winner: Str, over: Str) fails UnknownPattern | BadPreference {
   claim if fails { identical(self, old self) }
+  claim identical(@entries, old @entries) and @ranking.budget == old @ranking.budget
+  claim (fails UnknownPattern) == not (@ids.has(winner) and @ids.has(over))
+  claim if @ids.get(winner) is some(a) and @ids.get(over) is some(b) {
+    if (old @ranking).refusal(a, b) is some(refusal) {
+      fails BadPreference { reason, .. } and reason == refusal
+    } else {
+      succeeds and every pair: (Size, Size) {
+        @ranking.is_preferred(pair.0, pair.1)
+          == (pair == (a, b) or (old @ranking).is_preferred(pair.0, pair.1))
+      }
+    }
+  }
 
   @ranking.prefer(@id_of(winner), @id_of(over)) catch Refusal(reason) {
     fail BadPreference { winner, loser: over, reason }
@@ -116,6 +151,7 @@ pub fn Registry.prefer(edit self, winner: Str, over: Str) fails UnknownPattern |
 // Returns the narrowest pattern that matches the whole name, or the candidates if there isn't one.
 pub fn Registry.lookup(self, name: Str) -> Lookup<Value> {
   from self
+  claim @presents(result, @ranking.choose(name.char_list()))
 
   match @ranking.choose(name.char_list()) {
     :unmatched => :unmatched
@@ -154,4 +190,24 @@ fn Registry.id_of(self, pattern: Str) -> Size {
 
 fn Registry.match_of(self, id: Size) -> Match<Value> {
   Match { pattern: @entries[id].pattern, value: @entries[id].value }
+}
+
+// Whether a lookup's answer is the ranking's choice, with each id's own text and value.
+spec fn Registry.presents(self, answer: Lookup<Value>, choice: Choice) -> Bool {
+  match choice {
+    :unmatched => answer is :unmatched
+    :found(id) => answer is :found(winner) and @is_match_of(winner, id)
+    :tied(ids) => answer is :tied(matches) and @are_matches_of(matches, ids)
+    :undecided(ids) => answer is :undecided(matches) and @are_matches_of(matches, ids)
+  }
+}
+
+spec fn Registry.are_matches_of(self, matches: [Match<Value>], ids: [Size]) -> Bool {
+  matches.size == ids.size and every at, id in ids { @is_match_of(matches[at], id) }
+}
+
+spec fn Registry.is_match_of(self, offered: Match<Value>, id: Size) -> Bool {
+  id < @entries.size
+    and offered.pattern == @entries[id].pattern
+    and identical(offered.value, @entries[id].value)
 }

@@ -34,6 +34,12 @@ pub fn parse(text: Str) -> Pattern fails BadPattern {
   Pattern { steps, ends_with_star: follows_star }
 }
 
+pub spec fn spells(text: Str, pattern: Pattern) -> Bool {
+  opaque
+
+  parse(text) returns parsed and parsed == pattern
+}
+
 type Reader { chars: List<Char>, at: Size = 0 }
 
 fn Reader.read_step(edit self) -> CharSet {
