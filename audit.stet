@@ -88,7 +88,7 @@ spec fn is_too_hard_to_judge(ranking: Ranking, first: Size, second: Size, exampl
     ) fails OverBudget
 }
 
-spec fn needs_finding(ranking: Ranking, first: Size, second: Size) -> Bool {
+pub spec fn needs_finding(ranking: Ranking, first: Size, second: Size) -> Bool {
   ranking.is_undecided(first, second)
     or are_unranked(ranking.pattern(first), ranking.pattern(second))
 }
@@ -233,19 +233,4 @@ fn find_free_name(
   if not rivals.any(id => ranking.pattern(id).matches(chars)) { return example }
   excluded: List<Pattern> = rivals.map(id => ranking.pattern(id))
   relation.find_example(ranking.pattern(first), ranking.pattern(second), excluded, edit budget)
-}
-
-// If every finding is settled, then every name that matches has one winner.
-pub proof fn clean_audit_leaves_no_tie(ranking: Ranking, name: List<Char>) {
-  claim if findings(ranking) returns found and is_clean(found) {
-    ranking.choose(name) is :unmatched | :found(_)
-  }
-
-  if findings(ranking) returns found and is_clean(found) {
-    resolved_pairs_leave_no_tie(ranking, name)
-  }
-}
-
-spec fn is_clean(found: [Finding]) -> Bool {
-  every finding in found { finding.verdict is :settled(_) }
 }

@@ -5,6 +5,8 @@
 
 pub module
 
+part proofs/narrowest
+
 import ./audit
 import ./hierarchy
 import ./ranking { Choice, Ranking }
@@ -67,7 +69,11 @@ pub data Audit {
 }
 
 // If this is true, every lookup is either unmatched or found.
-pub fn Audit.is_clean(self) -> Bool { @conflicts.is_empty() and @undecided.is_empty() }
+pub fn Audit.is_clean(self) -> Bool {
+  claim result == (@conflicts.size + @undecided.size == 0)
+
+  @conflicts.is_empty() and @undecided.is_empty()
+}
 
 // A pattern's parents strictly contain it, with no other pattern in between.
 pub data Placement { pattern: Text, parents: List<Text> }
@@ -153,6 +159,15 @@ pub fn Registry.lookup(self, name: Str) -> Lookup<Value> {
   from self
   claim @presents(result, @ranking.choose(name.char_list()))
 
+  // A name never goes to a text that doesn't match it, or past a narrower one that does.
+  claim if result is :found(winner) and syntax.parse(winner.pattern) returns chosen {
+    chosen.accepts(name.char_list()) and every entry in @entries {
+      if syntax.parse(entry.pattern) returns other {
+        not (other.accepts(name.char_list()) and relation.is_narrower(other, chosen))
+      }
+    }
+  }
+
   match @ranking.choose(name.char_list()) {
     :unmatched => :unmatched
     :found(id) => :found(@match_of(id))
@@ -162,8 +177,17 @@ pub fn Registry.lookup(self, name: Str) -> Lookup<Value> {
 }
 
 pub fn Registry.audit(self) -> Audit {
+  claim @is_true_report(result)
+  claim every second in 0..@entries.size {
+    every first in 0..second { @is_reported(result, first, second) }
+  }
+
+  findings = audit.findings(@ranking)
   var report = Audit {}
-  for finding in audit.findings(@ranking) {
+  for done, finding in findings {
+    invariant @is_true_report(report)
+    invariant every i in 0..done { @is_reported(report, findings[i].first, findings[i].second) }
+
     (first, second) = (@entries[finding.first].pattern, @entries[finding.second].pattern)
     match finding.verdict {
       :conflict(example) => report.conflicts.push(Overlap { first, second, example })
@@ -178,6 +202,10 @@ pub fn Registry.audit(self) -> Audit {
 // Returns every pattern, each after all of its parents. Preferences play no part. A pair that the
 // audit calls undecided isn't linked, so a parent may then have a pattern in between after all.
 pub fn Registry.hierarchy(self) -> List<Placement> {
+  claim if hierarchy.arrange(@ranking) returns places {
+    result.size == places.size and every at, place in places { @is_placement_of(result[at], place) }
+  }
+
   hierarchy.arrange(@ranking).map(place => Placement {
     pattern: @entries[place.id].pattern,
     parents: place.parents.map(id => @entries[id].pattern),
@@ -210,4 +238,44 @@ spec fn Registry.is_match_of(self, offered: Match<Value>, id: Size) -> Bool {
   id < @entries.size
     and offered.pattern == @entries[id].pattern
     and identical(offered.value, @entries[id].value)
+}
+
+// Whether each pair in the report belongs in the list that it's in.
+spec fn Registry.is_true_report(self, report: Audit) -> Bool {
+  (every pair in report.conflicts {
+    @is_verdict(pair.first, pair.second, :conflict(pair.example))
+  })
+    and (every pair in report.settled {
+      @is_verdict(pair.first, pair.second, :settled(pair.example))
+    })
+    and (every pair in report.undecided {
+      @is_verdict(pair.first, pair.second, :undecided(pair.example))
+    })
+}
+
+spec fn Registry.is_verdict(self, a: Str, b: Str, verdict: audit.Verdict) -> Bool {
+  @ids.get(a) is some(first)
+    and @ids.get(b) is some(second)
+    and audit.Finding { first, second, verdict }.is_true_of(@ranking)
+}
+
+// Whether the report has this pair, if it needs to.
+spec fn Registry.is_reported(self, report: Audit, first: Size, second: Size) -> Bool {
+  if first < second < @entries.size and audit.needs_finding(@ranking, first, second) {
+    report.mentions(@entries[first].pattern, @entries[second].pattern)
+  } else {
+    true
+  }
+}
+
+spec fn Audit.mentions(self, first: Str, second: Str) -> Bool {
+  (any pair in @conflicts { pair.first == first and pair.second == second })
+    or (any pair in @settled { pair.first == first and pair.second == second })
+    or (any pair in @undecided { pair.first == first and pair.second == second })
+}
+
+spec fn Registry.is_placement_of(self, placement: Placement, place: hierarchy.Place) -> Bool {
+  @ids.get(placement.pattern) == place.id
+    and placement.parents.size == place.parents.size
+    and every at, id in place.parents { @ids.get(placement.parents[at]) == id }
 }

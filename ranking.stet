@@ -240,7 +240,8 @@ pub fn Ranking.choose(self, name: [Char]) -> Choice {
 
   // No candidate is left out of an undecided answer, and it's only given for a reason.
   claim if result is :undecided(ids) {
-    (every id in ids { id < @size() and @pattern(id).accepts(name) })
+    is_increasing(ids)
+      and (every id in ids { id < @size() and @pattern(id).accepts(name) })
       and (every id: Size {
         if @is_candidate(id, name) { ids.has(id) }
       })
@@ -290,6 +291,13 @@ fn Ranking.with_doubts(self, leaders: [Size], matches: [Size]) -> List<Size> {
   claim every id: Size {
     result.has(id)
       == (matches.has(id) and any leader in leaders { id == leader or @is_undecided(id, leader) })
+  }
+
+  claim if is_increasing(matches) { is_increasing(result) }
+  claim if @has_doubt(leaders, matches) {
+    any a in result {
+      any b in result { @is_undecided(a, b) }
+    }
   }
 
   matches.filter(id => leaders.any(leader => id == leader or @is_undecided(id, leader)))

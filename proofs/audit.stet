@@ -109,11 +109,16 @@ proof fn rivals_leave_a_doubt(ranking: Ranking, first: Size, second: Size, rival
   }
 }
 
-spec fn is_resolved(ranking: Ranking, first: Size, second: Size) -> Bool {
+pub spec fn is_resolved(ranking: Ranking, first: Size, second: Size) -> Bool {
   not ranking.is_undecided(first, second) and never_tie(ranking, first, second)
 }
 
-proof fn resolved_pairs_leave_no_tie(ranking: Ranking, name: List<Char>) {
+pub proof fn unlisted_pair_is_resolved(ranking: Ranking, first: Size, second: Size) {
+  require first < second < ranking.size()
+  claim needs_finding(ranking, first, second) or is_resolved(ranking, first, second)
+}
+
+pub proof fn resolved_pairs_leave_no_tie(ranking: Ranking, name: List<Char>) {
   require every second in 0..ranking.size() {
     every first in 0..second { is_resolved(ranking, first, second) }
   }

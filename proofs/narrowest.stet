@@ -1,0 +1,68 @@
+// The rules that tie an audit to the lookups that follow it.
+part of narrowest
+
+pub proof fn clean_audit_leaves_no_tie(registry: Registry<Int>, name: Str) {
+  claim if registry.audit() returns report and report.is_clean() {
+    registry.lookup(name) is :unmatched | :found(_)
+  }
+
+  if registry.audit() returns report and report.is_clean() {
+    prove every second in 0..registry.ranking.size() {
+      every first in 0..second { audit.is_resolved(registry.ranking, first, second) }
+    } by {
+      audit.unlisted_pair_is_resolved(registry.ranking, first, second)
+      prove registry.is_reported(report, first, second)
+    }
+
+    audit.resolved_pairs_leave_no_tie(registry.ranking, name.char_list())
+  }
+}
+
+// A lookup of a conflict's example offers both of its patterns.
+pub proof fn conflict_shows_in_a_lookup(registry: Registry<Int>, conflict: Overlap) {
+  claim if registry.audit() returns report
+      and report.conflicts.has(conflict)
+      and registry.lookup(conflict.example) returns answer {
+    answer is :tied(_) | :undecided(_)
+      and offers(answer, conflict.first)
+      and offers(answer, conflict.second)
+  }
+
+  if registry.audit() returns report
+      and report.conflicts.has(conflict)
+      and registry.lookup(conflict.example) returns _ {
+    prove registry.is_verdict(conflict.first, conflict.second, :conflict(conflict.example))
+    if registry.ids.get(conflict.first) is some(first)
+        and registry.ids.get(conflict.second) is some(second) {
+      candidate_is_offered(registry, first, conflict.example)
+      candidate_is_offered(registry, second, conflict.example)
+    }
+  }
+}
+
+spec fn offers(answer: Lookup<Int>, pattern: Str) -> Bool {
+  match answer {
+    :unmatched => false
+    :found(winner) => winner.pattern == pattern
+    :tied(matches) | :undecided(matches) => any one in matches { one.pattern == pattern }
+  }
+}
+
+proof fn candidate_is_offered(registry: Registry<Int>, id: Size, name: Str) {
+  require id < registry.entries.size and registry.ranking.is_candidate(id, name.chars.remaining())
+  claim if registry.lookup(name) returns answer { offers(answer, registry.entries[id].pattern) }
+
+  if registry.lookup(name) returns answer
+      and registry.ranking.choose(name.char_list()) returns choice {
+    prove name.char_list() == name.chars.remaining()
+    prove registry.presents(answer, choice)
+    if choice is :tied(ids) | :undecided(ids) {
+      prove ids.has(id)
+      if ids.find(id) is some(at) and answer is :tied(matches) | :undecided(matches) {
+        prove registry.is_match_of(matches[at], id)
+      }
+    }
+
+    prove offers(answer, registry.entries[id].pattern)
+  }
+}
