@@ -157,6 +157,8 @@ pub fn Registry.prefer(edit self, winner: Str, over: Str) fails UnknownPattern |
 // Returns the narrowest pattern that matches the whole name, or the candidates if there isn't one.
 pub fn Registry.lookup(self, name: Str) -> Lookup<Value> {
   from self
+  claim never panics
+  claim terminates
   claim @presents(result, @ranking.choose(name.char_list()))
 
   // A name never goes to a text that doesn't match it, or past a narrower one that does.

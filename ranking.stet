@@ -282,6 +282,9 @@ fn Ranking.unbeaten(self, matches: [Size]) -> List<Size> {
 
 // Whether some match may be narrower than a leader, for all that we know.
 fn Ranking.has_doubt(self, leaders: [Size], matches: [Size]) -> Bool {
+  proved require every id in matches { id < @size() }, every id in leaders { id < @size() }
+  claim never panics
+
   leaders.any(leader => matches.any(id => @is_undecided(id, leader)))
 }
 
