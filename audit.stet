@@ -4,7 +4,7 @@ part proofs/audit
 
 import ./budget { Budget, OverBudget }
 import ./pattern { Pattern }
-import ./ranking { Ranking, beating_is_noticed, undecided_means_too_hard }
+import ./ranking { Ranking, undecided_means_too_hard }
 import ./relation { are_disjoint, is_example, is_narrower }
 
 // Each Text is a name that both patterns match.

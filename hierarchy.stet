@@ -36,12 +36,6 @@ pub proof fn parents_are_nearest(ranking: Ranking, id: Size, child: Size) {
 
   claim if is_parent(ranking, id, child) { contains(ranking, id, child) }
   claim if is_decided { is_parent(ranking, id, child) == is_nearest }
-
-  if is_decided {
-    prove every a: Size {
-      every b: Size { is_ancestor(ranking, a, b) == contains(ranking, a, b) }
-    }
-  }
 }
 
 pub fn arrange(ranking: Ranking) -> List<Place> {
@@ -92,7 +86,6 @@ fn widest_first(ranking: Ranking, ancestors: [List<Size>]) -> List<Size> {
   waiting.sort_by(id => ancestors[id].size)
   var order = List<Size>(), is_placed = List.filled(ranking.size(), false)
   while waiting.find_where(id => ancestors[id].all(other => is_placed[other])) is some(at) {
-    invariant order.size + waiting.size == ranking.size() and is_placed.size == ranking.size()
     invariant every id: Size { (order.has(id) or waiting.has(id)) == (id < ranking.size()) }
     invariant every id in 0..ranking.size() { is_placed[id] == order.has(id) }
     invariant has_ancestors_first(ranking, order)
@@ -109,6 +102,7 @@ fn widest_first(ranking: Ranking, ancestors: [List<Size>]) -> List<Size> {
     }
   }
 
+  // Containment has no circle, so no pattern waits forever.
   prove waiting.is_empty()
   order
 }

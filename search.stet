@@ -185,10 +185,6 @@ fn Query.add_moves(self, state: State, char: Char, edit moves: List<Move>) {
     invariant every i in first_from..first { has_moves(moves, i, second_from, second_to, excluded) }
 
     for second in second_from..second_to {
-      invariant every i in first_from..first {
-        has_moves(moves, i, second_from, second_to, excluded)
-      }
-
       moves.push(Move { char, state: State { first, second, excluded } })
     }
   }

@@ -46,9 +46,6 @@ proof fn matching_challenger_is_rival(
     == (ranking.may_beat(id, first) or ranking.may_beat(id, second))
   claim if ranking.beats(id, first) { ranking.may_beat(id, first) }
   claim if ranking.beats(id, second) { ranking.may_beat(id, second) }
-
-  beating_is_noticed(ranking, id, first, name)
-  beating_is_noticed(ranking, id, second, name)
 }
 
 proof fn free_name_ties(
@@ -109,13 +106,8 @@ proof fn rivals_leave_a_doubt(ranking: Ranking, first: Size, second: Size, rival
   }
 }
 
-pub spec fn is_resolved(ranking: Ranking, first: Size, second: Size) -> Bool {
+spec fn is_resolved(ranking: Ranking, first: Size, second: Size) -> Bool {
   not ranking.is_undecided(first, second) and never_tie(ranking, first, second)
-}
-
-pub proof fn unlisted_pair_is_resolved(ranking: Ranking, first: Size, second: Size) {
-  require first < second < ranking.size()
-  claim needs_finding(ranking, first, second) or is_resolved(ranking, first, second)
 }
 
 pub proof fn resolved_pairs_leave_no_tie(ranking: Ranking, name: List<Char>) {

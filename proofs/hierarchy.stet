@@ -31,14 +31,6 @@ proof fn some_pattern_is_widest(ranking: Ranking, ids: [Size]) {
           contains(ranking, other, id)
         }
       }
-    } by {
-      relation.inside_is_transitive(
-        ranking.pattern(id),
-        ranking.pattern(ids[0]),
-        ranking.pattern(other),
-      )
     }
   }
-
-  prove not contains(ranking, ids[0], ids[0])
 }

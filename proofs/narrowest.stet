@@ -7,13 +7,6 @@ pub proof fn clean_audit_leaves_no_tie(registry: Registry<Int>, name: Str) {
   }
 
   if registry.audit() returns report and report.is_clean() {
-    prove every second in 0..registry.ranking.size() {
-      every first in 0..second { audit.is_resolved(registry.ranking, first, second) }
-    } by {
-      audit.unlisted_pair_is_resolved(registry.ranking, first, second)
-      prove registry.is_reported(report, first, second)
-    }
-
     audit.resolved_pairs_leave_no_tie(registry.ranking, name.char_list())
   }
 }
@@ -31,7 +24,7 @@ pub proof fn conflict_shows_in_a_lookup(registry: Registry<Int>, conflict: Overl
   if registry.audit() returns report
       and report.conflicts.has(conflict)
       and registry.lookup(conflict.example) returns _ {
-    prove registry.is_verdict(conflict.first, conflict.second, :conflict(conflict.example))
+    // Both are candidates for the example, and a lookup leaves no candidate out.
     if registry.ids.get(conflict.first) is some(first)
         and registry.ids.get(conflict.second) is some(second) {
       candidate_is_offered(registry, first, conflict.example)

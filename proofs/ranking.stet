@@ -1,4 +1,4 @@
-// The terms and lemmas that show that patterns never beat each other in a circle.
+// The lemmas that the ranking's proofs use, mostly to show that it has no circle.
 part of ranking
 
 // A circle through the new pattern would be one without it, since whatever is inside the new
@@ -31,15 +31,8 @@ proof fn adding_closes_no_circle(
           after[middle].pattern,
           after[id].pattern,
         )
-        prove rest.has(inner) and outranks(after, preferences, inner, id)
       }
     }
-
-    prove every id in rest {
-      any other in rest { outranks(before, preferences, other, id) }
-    }
-
-    prove any other in rest { outranks(after, preferences, other, ids[0]) }
   }
 }
 
@@ -62,7 +55,6 @@ proof fn preferring_closes_no_circle(
   claim not is_circle(ranking.entries, after, ids)
 
   prove not is_circle(ranking.entries, ranking.preferences, ids)
-  prove not is_circle(ranking.entries, ranking.preferences, rest)
   if is_circle(ranking.entries, after, ids) {
     prove every id in rest {
       any other in rest { outranks(ranking.entries, ranking.preferences, other, id) }
@@ -70,13 +62,8 @@ proof fn preferring_closes_no_circle(
       if ids.first_where(other => outranks(ranking.entries, after, other, id)) is some(better) {
         prove outranks(ranking.entries, ranking.preferences, better, id)
         outranking_is_noticed(ranking, better, id)
-        prove ranking.is_link(better, id, :possible)
-        prove rest.has(better)
       }
     }
-
-    prove not rest.has(winner)
-    prove not ids.has(winner)
   }
 }
 
@@ -91,17 +78,6 @@ proof fn some_pattern_is_unbeaten(ranking: Ranking, ids: List<Size>) {
   claim any id in ids {
     every other in ids { not ranking.is_known_to_beat(other, id) }
   }
-
-  prove not is_circle(ranking.entries, ranking.preferences, ids)
-  prove every id in ids {
-    every other in ids {
-      if ranking.is_known_to_beat(other, id) {
-        outranks(ranking.entries, ranking.preferences, other, id)
-      }
-    }
-  } by {
-    outranking_is_noticed(ranking, other, id)
-  }
 }
 
 proof fn allowed_preference_is_safe(
@@ -115,9 +91,7 @@ proof fn allowed_preference_is_safe(
   require ranking.is_known_to_beat(winner, loser) or not ranking.leads_to(loser, winner, :possible)
   claim has_no_circle(ranking.entries, after)
 
-  outranking_is_noticed(ranking, winner, loser)
   prove every ids: List<Size> { not is_circle(ranking.entries, after, ids) } by {
-    prove not is_circle(ranking.entries, ranking.preferences, ids)
     prove every unreached: List<Size> {
       if ranking.cuts_off(unreached, loser, winner, :possible) {
         not is_circle(ranking.entries, after, ids)
@@ -128,11 +102,9 @@ proof fn allowed_preference_is_safe(
   }
 }
 
-pub proof fn beating_is_noticed(ranking: Ranking, a: Size, b: Size, name: List<Char>) {
+proof fn beating_is_noticed(ranking: Ranking, a: Size, b: Size, name: List<Char>) {
   require a < ranking.size() and b < ranking.size()
   require ranking.pattern(a).accepts(name) and ranking.pattern(b).accepts(name)
   claim not ranking.is_known_disjoint(a, b)
   claim if ranking.beats(a, b) { ranking.may_beat(a, b) }
-
-  prove not relation.are_disjoint(ranking.pattern(a), ranking.pattern(b))
 }
