@@ -7,6 +7,8 @@
   audit still shows it with an example, but as settled.
 - **What if two different patterns match exactly the same names,** as `*?` and `?*` do? Neither is
   narrower, so they tie until one is preferred.
+- **Is a pair a conflict if a pattern that couldn't be compared with it may take every name that
+  ties?** We say that it's undecided, since a larger budget may settle it.
 
 ## Rules that must always hold
 1. A pattern always beats one that strictly contains it, whatever their lengths, the order in which
@@ -14,8 +16,11 @@
 2. A lookup only returns patterns that match my name, and finds nothing only if none does.
 3. A tie is never broken silently: I get all of the tied candidates.
 4. Every example name really matches both patterns.
-5. The audit misses nothing. If it's clean, no name ties.
-6. A comparison that exceeds its work budget is reported as undecided, and is never guessed.
+5. The audit misses nothing. If it's clean, no name ties. A conflict's example really does tie.
+6. A comparison that exceeds its work budget is reported as undecided, and is never guessed. Nothing
+   is undecided unless a budget ran out.
+7. Patterns never beat each other in a circle, so a name that matches always has a candidate.
+8. The hierarchy has each pattern once, after its parents, and they really contain it.
 
 ## Other rules
 - Tied candidates, and the two patterns of an overlap, are listed in the order they were added.
@@ -23,7 +28,7 @@
 - Preferring a pattern over another doesn't prefer it over those that are narrower than the loser.
 - A preference is refused if it would close a circle, even one whose patterns share no name, or if
   it might because of an undecided pair. So a preference can't settle an undecided pair.
-- Repeating a preference, or stating one that containment already gives, is accepted.
+- Repeating a preference, or stating one that containment is known to give, is always accepted.
 - Patterns and preferences can't be removed or replaced.
 - An example is short, and uses letters and digits where it easily can. It may be empty, and isn't
   always a legal file name.

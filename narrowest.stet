@@ -64,7 +64,8 @@ pub data Audit {
   conflicts: List<Overlap> = [],
   // No name ties between these, since on each one something beats at least one of the two.
   settled: List<Overlap> = [],
-  // The budget ran out, so these may or may not need a preference.
+  // A budget ran out, on the pair itself or on a pattern that may take its names. So these may or
+  // may not need a preference.
   undecided: List<UndecidedPair> = [],
 }
 
