@@ -56,6 +56,14 @@ test "a preference can't close a circle through containment that's undecided" {
   expect registry.prefer("c*", over: inner) fails BadPreference { reason: :undecided, .. }
 }
 
+test "a conflict can be settled beside a pattern that couldn't be compared with either side" {
+  var registry = registry_of(["a*", "*z", "{costly_a}b*z"], budget: 1000)
+  expect registry.audit().conflicts.size == 1
+  (winner, loser) = each(("a*", "*z"), ("*z", "a*"))
+  expect registry.prefer(winner, over: loser) succeeds
+  expect answer(registry, "az") == "found {winner}"
+}
+
 test "a pattern that's added between two others closes no circle" {
   var registry = registry_of(["abc*", "a*", "*z"])
   registry.prefer("abc*", over: "*z")
