@@ -15,6 +15,8 @@ type Model {
   texts: List<Text> = [],
   coverages: List<List<Bool>> = [],
   preferences: Set<(Size, Size)> = Set(),
+  // Each pair that's too hard to compare, both ways round.
+  undecided: Set<(Size, Size)> = Set(),
 }
 
 fn Model.ids(self) -> List<Size> { List.filled_by(@texts.size, id => id) }
@@ -35,6 +37,30 @@ fn Model.leads_to(self, a: Size, b: Size) -> Bool {
   a == b or @ids().any(next => @beats(a, next) and @leads_to(next, b))
 }
 
+fn Model.might_be_within(self, a: Size, b: Size) -> Bool {
+  a == b or @is_narrower(a, b) or @undecided.has((a, b))
+}
+
+// Only the preferences that say more than containment does can make a circle, so only the
+// comparisons between their patterns can leave one in doubt.
+fn Model.might_lead_to(self, a: Size, b: Size) -> Bool {
+  @might_be_within(a, b) or @preferences.any(((winner, loser)) => {
+    not @is_known_narrower(winner, loser)
+      and @might_be_within(a, winner)
+      and @might_lead_to(loser, b)
+  })
+}
+
+fn Model.is_known_narrower(self, a: Size, b: Size) -> Bool {
+  @is_narrower(a, b) and not @undecided.has((a, b))
+}
+
+fn Model.allows(self, winner: Size, loser: Size) -> Bool {
+  @is_known_narrower(winner, loser)
+    or @preferences.has((winner, loser))
+    or not @might_lead_to(loser, winner)
+}
+
 fn Model.unbeaten(self, matching: [Size]) -> List<Size> {
   matching.filter(id => not matching.any(other => @beats(other, id)))
 }
@@ -49,7 +75,7 @@ fn Model.candidates_for(self, name: Str) -> List<Text> {
   @unbeaten(matching).map(id => @texts[id])
 }
 
-// The model gets just the preferences that the registry accepts.
+// Also checks that the registry accepts just the preferences that the model allows.
 fn build(additions: [Addition], budget: Size) -> (Registry<Int>, Model) {
   var registry = Registry<Int>.new(budget), plain = Model {}
   for addition in additions {
@@ -57,20 +83,26 @@ fn build(additions: [Addition], budget: Size) -> (Registry<Int>, Model) {
     if addition.third is some(piece) { pieces.push(piece) }
     text = model.text_of(pieces)
     if not plain.texts.has(text) {
-      registry.add(text, plain.texts.size)
+      id = plain.texts.size
+      registry.add(text, id)
+      for other, earlier in plain.texts {
+        if narrowest.compare(earlier, text, budget) is :undecided {
+          plain.undecided.extend([(other, id), (id, other)])
+        }
+      }
+
       plain.texts.push(text)
       plain.coverages.push(model.coverage(pieces, names))
     }
 
     (a, b) = addition.preference else continue
     (winner, loser) = (Size(a) % plain.texts.size, Size(b) % plain.texts.size)
-    is_circular = plain.leads_to(loser, winner)
     registry.prefer(plain.texts[winner], over: plain.texts[loser]) catch _ {
-      expect is_circular or not registry.audit().undecided.is_empty()
+      expect not plain.allows(winner, loser)
       continue
     }
 
-    expect not is_circular
+    expect plain.allows(winner, loser) and not plain.leads_to(loser, winner)
     plain.preferences.add((winner, loser))
   }
 
@@ -108,6 +140,10 @@ test "a small budget never gives a wrong answer, or hides a doubt from the audit
       expect has_undecided_pair and plain.candidates(at).all(id => ids.has(id))
     }
   }
+}
+
+test "a small budget only refuses a preference that might close a circle" (additions: Additions) {
+  _ = build(additions, 30 * each(2..12))
 }
 
 test "the audit has every overlap, and its conflicts are those that tie" (additions: Additions) {
