@@ -28,6 +28,7 @@
 - Preferring a pattern over another doesn't prefer it over those that are narrower than the loser.
 - A preference is refused if it would close a circle, even one whose patterns share no name, or if
   it might because of an undecided pair. So a preference can't settle an undecided pair.
+- Whether a preference is accepted doesn't depend on the patterns that are in no preference.
 - Repeating a preference, or stating one that containment is known to give, is always accepted.
 - Patterns and preferences can't be removed or replaced.
 - An example is short, and uses letters and digits where it easily can. It may be empty, and isn't

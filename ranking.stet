@@ -23,6 +23,9 @@ pub type Ranking { pub readonly budget: Size, entries: List<Entry>, preferences:
 // Whether a chain has only the links that are known, or also each undecided pair, both ways.
 pub type Links = known | possible
 
+// A pattern in a chain, and whether the link to it was containment rather than a preference.
+data Stop { id: Size, is_by_containment: Bool = false }
+
 // Each list of ids is in increasing order.
 pub type Choice = unmatched | found(Size) | tied(List<Size>) | undecided(List<Size>)
 
@@ -89,63 +92,95 @@ pub fn Ranking.prefer(edit self, winner: Size, loser: Size) fails Refusal {
 
 // The rule for preferences: why one is refused, or none if it's accepted.
 pub spec fn Ranking.refusal(self, winner: Size, loser: Size) -> Refusal? {
-  if @is_link(winner, loser, :known) { return none }
+  if winner < @size() and loser < @size() and @is_known_to_beat(winner, loser) { return none }
   if @leads_to(loser, winner, :known) { return :circular }
   if @leads_to(loser, winner, :possible) { :undecided } else { none }
 }
 
 // A chain of links leads from one pattern to another just if nothing cuts the second off.
 pub spec fn Ranking.leads_to(self, start: Size, end: Size, links: Links) -> Bool {
-  every ids: List<Size> { not @cuts_off(ids, start, end, links) }
+  every stops: List<Stop> {
+    not (@cuts_off(stops, start, links) and has_both_stops(stops, end))
+  }
 }
 
-// Whether these ids include the end but not the start, and no link leads into them from outside.
-spec fn Ranking.cuts_off(self, ids: [Size], start: Size, end: Size, links: Links) -> Bool {
-  ids.has(end) and not ids.has(start) and @is_sealed(ids, links)
-}
-
-spec fn Ranking.is_sealed(self, ids: [Size], links: Links) -> Bool {
-  every id in ids {
-    every other in 0..@size() {
-      if @is_link(other, id, links) { ids.has(other) }
+// Whether these stops don't include the start, and no link leads into them from outside.
+spec fn Ranking.cuts_off(self, stops: [Stop], start: Size, links: Links) -> Bool {
+  not stops.has(Stop { id: start }) and every stop in stops {
+    every other: Stop {
+      if @is_link(other, stop, links) { stops.has(other) }
     }
   }
+}
+
+spec fn has_both_stops(stops: [Stop], id: Size) -> Bool {
+  stops.has(Stop { id }) and stops.has(Stop { id, is_by_containment: true })
 }
 
 fn Ranking.has_chain(self, start: Size, end: Size, links: Links) -> Bool {
   require start < @size() and end < @size()
   claim result == @leads_to(start, end, links)
 
-  var unseen = List<Size>.filled_by(@size(), id => id), waiting: List<Size> = [start]
-  prove unseen[end] == end
-  unseen.retain(id => id != start)
-  while waiting.pop() is some(id) {
-    invariant not unseen.has(start) and (unseen.has(end) or waiting.has(end))
-    invariant every reached in waiting { @leads_to(start, reached, links) }
+  first = Stop { id: start }
+  var unseen = @all_stops(), waiting: List<Stop> = [first]
+  unseen.retain(stop => stop != first)
+  while waiting.pop() is some(stop) {
+    invariant not unseen.has(first)
+    invariant every last: Stop {
+      if last.id == end { unseen.has(last) or waiting.has(last) }
+    }
+
+    invariant every reached in waiting { @reaches(start, reached, links) }
     invariant every next in unseen {
-      every other in 0..@size() {
+      every other: Stop {
         if @is_link(other, next, links) { unseen.has(other) or waiting.has(other) }
       }
     }
 
-    if id == end { return true }
-    prove @leads_to(start, id, links)
+    prove @reaches(start, stop, links)
+    if stop.id == end { return true }
     prove every next in unseen {
-      if @is_link(id, next, links) { @leads_to(start, next, links) }
+      if @is_link(stop, next, links) { @reaches(start, next, links) }
     }
 
-    waiting.append(unseen.filter(next => @is_link(id, next, links)))
-    unseen.retain(next => not @is_link(id, next, links))
+    waiting.append(unseen.filter(next => @is_link(stop, next, links)))
+    unseen.retain(next => not @is_link(stop, next, links))
   }
 
-  prove @cuts_off(unseen, start, end, links)
+  prove @cuts_off(unseen, start, links) and has_both_stops(unseen, end)
   false
 }
 
-fn Ranking.is_link(self, a: Size, b: Size, links: Links) -> Bool {
-  a < @size() and b < @size() and match links {
-    :known => @is_known_to_beat(a, b)
-    :possible => @may_beat(a, b)
+fn Ranking.all_stops(self) -> List<Stop> {
+  claim every stop: Stop { result.has(stop) == (stop.id < @size()) }
+
+  var stops = List<Stop>()
+  for id in 0..@size() {
+    stops.push(Stop { id })
+    stops.push(Stop { id, is_by_containment: true })
+  }
+
+  stops
+}
+
+// Containment is transitive, so a possible chain never needs it twice in a row. Allowing that would
+// link two patterns that are known not to be nested, through a third that's undecided with both.
+fn Ranking.is_link(self, a: Stop, b: Stop, links: Links) -> Bool {
+  claim if result {
+    a.id < @size()
+      and b.id < @size()
+      and (@beats(a.id, b.id) or (links is :possible and @is_undecided(a.id, b.id)))
+  }
+
+  if a.id >= @size() or b.id >= @size() { return false }
+  if not b.is_by_containment {
+    return @is_preferred(a.id, b.id) and not @is_known_narrower(a.id, b.id)
+  }
+
+  match links {
+    :known => @is_known_narrower(a.id, b.id)
+    :possible =>
+      not a.is_by_containment and (@is_known_narrower(a.id, b.id) or @is_undecided(a.id, b.id))
   }
 }
 

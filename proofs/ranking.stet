@@ -1,5 +1,58 @@
-// The lemmas that the ranking's proofs use, mostly to show that it has no circle.
+// The terms and lemmas that the ranking's proofs use, mostly to show that it has no circle.
 part of ranking
+
+spec fn Ranking.reaches(self, start: Size, end: Stop, links: Links) -> Bool {
+  every stops: List<Stop> { not (@cuts_off(stops, start, links) and stops.has(end)) }
+}
+
+// Whether no chain arrives by a preference at this pattern, or at any that's inside it.
+spec fn Ranking.is_out_of_reach(self, unreached: [Stop], id: Size) -> Bool {
+  id < @size() and unreached.has(Stop { id }) and every inner in 0..@size() {
+    if is_inside(@pattern(inner), @pattern(id)) { unreached.has(Stop { id: inner }) }
+  }
+}
+
+proof fn cut_off_is_out_of_reach(ranking: Ranking, unreached: List<Stop>, start: Size, id: Size) {
+  require id < ranking.size()
+  require ranking.cuts_off(unreached, start, :possible) and has_both_stops(unreached, id)
+  claim ranking.is_out_of_reach(unreached, id)
+
+  prove every inner in 0..ranking.size() {
+    if is_inside(ranking.pattern(inner), ranking.pattern(id)) {
+      ranking.is_link(Stop { id: inner }, Stop { id, is_by_containment: true }, :possible)
+    }
+  }
+}
+
+proof fn better_is_out_of_reach(
+  ranking: Ranking,
+  unreached: List<Stop>,
+  start: Size,
+  better: Size,
+  id: Size,
+) {
+  require ranking.cuts_off(unreached, start, :possible) and ranking.is_out_of_reach(unreached, id)
+  require outranks(ranking.entries, ranking.preferences, better, id)
+  claim ranking.is_out_of_reach(unreached, better)
+
+  if is_inside(ranking.pattern(better), ranking.pattern(id)) {
+    prove every inner in 0..ranking.size() {
+      if is_inside(ranking.pattern(inner), ranking.pattern(better)) {
+        is_inside(ranking.pattern(inner), ranking.pattern(id))
+      }
+    } by {
+      relation.inside_is_transitive(
+        ranking.pattern(inner),
+        ranking.pattern(better),
+        ranking.pattern(id),
+      )
+    }
+  } else {
+    prove ranking.is_link(Stop { id: better }, Stop { id }, :possible)
+    prove ranking.is_link(Stop { id: better, is_by_containment: true }, Stop { id }, :possible)
+    cut_off_is_out_of_reach(ranking, unreached, start, better)
+  }
+}
 
 // A circle through the new pattern would be one without it, since whatever is inside the new
 // pattern is also inside all that contain it.
@@ -43,34 +96,30 @@ proof fn preferring_closes_no_circle(
   after: Preferences,
   winner: Size,
   loser: Size,
-  unreached: List<Size>,
+  unreached: List<Stop>,
   ids: List<Size>,
 ) {
-  spec rest = ids.filter(id => unreached.has(id))
+  spec rest = ids.filter(id => ranking.is_out_of_reach(unreached, id))
 
   require winner < ranking.size() and loser < ranking.size()
   require every pair in after { pair == (winner, loser) or ranking.preferences.has(pair) }
-  require ranking.cuts_off(unreached, loser, winner, :possible)
+  require ranking.cuts_off(unreached, loser, :possible) and has_both_stops(unreached, winner)
 
   claim not is_circle(ranking.entries, after, ids)
 
+  cut_off_is_out_of_reach(ranking, unreached, loser, winner)
   prove not is_circle(ranking.entries, ranking.preferences, ids)
+  prove not is_circle(ranking.entries, ranking.preferences, rest)
   if is_circle(ranking.entries, after, ids) {
     prove every id in rest {
       any other in rest { outranks(ranking.entries, ranking.preferences, other, id) }
     } by {
       if ids.first_where(other => outranks(ranking.entries, after, other, id)) is some(better) {
         prove outranks(ranking.entries, ranking.preferences, better, id)
-        outranking_is_noticed(ranking, better, id)
+        better_is_out_of_reach(ranking, unreached, loser, better, id)
       }
     }
   }
-}
-
-proof fn outranking_is_noticed(ranking: Ranking, a: Size, b: Size) {
-  require a < ranking.size() and b < ranking.size()
-  claim if ranking.is_known_to_beat(a, b) { outranks(ranking.entries, ranking.preferences, a, b) }
-  claim if outranks(ranking.entries, ranking.preferences, a, b) { ranking.may_beat(a, b) }
 }
 
 proof fn some_pattern_is_unbeaten(ranking: Ranking, ids: List<Size>) {
@@ -92,8 +141,8 @@ proof fn allowed_preference_is_safe(
   claim has_no_circle(ranking.entries, after)
 
   prove every ids: List<Size> { not is_circle(ranking.entries, after, ids) } by {
-    prove every unreached: List<Size> {
-      if ranking.cuts_off(unreached, loser, winner, :possible) {
+    prove every unreached: List<Stop> {
+      if ranking.cuts_off(unreached, loser, :possible) and has_both_stops(unreached, winner) {
         not is_circle(ranking.entries, after, ids)
       }
     } by {
