@@ -82,6 +82,17 @@ test "a preference that already holds is accepted, even beside undecided pairs" 
   expect registry.prefer(loser, over: winner) fails BadPreference { reason: :circular, .. }
 }
 
+// This exceeds a test's limit if each link of a chain costs a look at every pattern.
+test "all of a large registry's conflicts can be settled in favor of the later pattern" {
+  patterns = List.filled_by(1000, n => if n % 200 == 100 { "kind{n}_*" } else { "*.ext{n}" })
+  var registry = registry_of(patterns.map(pattern => pattern[..]))
+  for conflict in registry.audit().conflicts {
+    registry.prefer(conflict.second, over: conflict.first)
+  }
+
+  expect registry.audit().is_clean()
+}
+
 test "both patterns have to be there" {
   var registry = registry_of(["a*"])
   expect registry.prefer("a*", over: "b*") fails UnknownPattern { pattern: "b*" }
