@@ -40,6 +40,18 @@ fn time_registry(title: Str, patterns: [Text], names: [Text]) {
   })
 }
 
+// Letting the later pattern win every conflict makes long chains of preferences.
+fn time_preferences(size: Size) {
+  var registry = Registry<Int>.new()
+  for n in 0..size { registry.add(editor_pattern(n), n) }
+
+  conflicts = registry.audit().conflicts
+  timed("settle {conflicts.size} conflicts of {size} patterns", () => {
+    for conflict in conflicts { registry.prefer(conflict.second, over: conflict.first) }
+    ""
+  })
+}
+
 fn time_comparison(label: Str, first: Str, second: Str) {
   timed(label, () => "{narrowest.compare(first, second)}".first_bytes(20))
 }
@@ -55,6 +67,8 @@ fn main() {
     ["*aaaaaaaaab", "*a*a*a*b", "*"],
     ["a".repeat(10_000_000)],
   )
+
+  time_preferences(1000)
 
   gap = "?".repeat(40)
   time_comparison(

@@ -1,4 +1,4 @@
-import narrowest { BadPreference, UnknownPattern }
+import narrowest { BadPreference, Overlap, UnknownPattern }
 import ./helpers { answer, costly_a, registry_of }
 
 test "a preference breaks a tie, and leaves other names alone" {
@@ -82,12 +82,28 @@ test "a preference that already holds is accepted, even beside undecided pairs" 
   expect registry.prefer(loser, over: winner) fails BadPreference { reason: :circular, .. }
 }
 
-// This exceeds a test's limit if each link of a chain costs a look at every pattern.
-test "all of a large registry's conflicts can be settled in favor of the later pattern" {
-  patterns = List.filled_by(1000, n => if n % 200 == 100 { "kind{n}_*" } else { "*.ext{n}" })
+type Policy = earlier_wins | later_wins | prefix_wins | extension_wins
+
+fn Policy.favors_first(self, conflict: Overlap) -> Bool {
+  match self {
+    :earlier_wins => true
+    :later_wins => false
+    :prefix_wins => conflict.first.ends_with("*")
+    :extension_wins => conflict.first.starts_with("*")
+  }
+}
+
+// This exceeds a test's time limit if each link of a chain costs a look at every pattern.
+test "all of a large registry's conflicts can be settled, by any policy" {
+  policy = each(Policy.all)
+  patterns = List.filled_by(1000, n => if n % 500 == 499 { "kind{n}_*" } else { "*.ext{n}" })
   var registry = registry_of(patterns.map(pattern => pattern[..]))
   for conflict in registry.audit().conflicts {
-    registry.prefer(conflict.second, over: conflict.first)
+    if policy.favors_first(conflict) {
+      registry.prefer(conflict.first, over: conflict.second)
+    } else {
+      registry.prefer(conflict.second, over: conflict.first)
+    }
   }
 
   expect registry.audit().is_clean()
