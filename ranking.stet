@@ -11,7 +11,13 @@ type Entry { pattern: Pattern, earlier: Map<Size, Relation> }
 // Each preference is a winner's id and then a loser's.
 type Preferences = Set<(Size, Size)>
 
-pub type Ranking { pub readonly budget: Size, entries: List<Entry>, preferences: Preferences }
+pub type Ranking {
+  pub readonly budget: Size,
+  entries: List<Entry>,
+  preferences: Preferences,
+  // For each pattern, the stops that a chain may go on to.
+  exits: List<List<Stop>>,
+}
   // All that's recorded about two patterns is true.
   claim every later, entry in @entries { entry.is_true_of(@entries[..later]) }
   // A pair is only left undecided if comparing it exceeds the budget.
@@ -19,6 +25,14 @@ pub type Ranking { pub readonly budget: Size, entries: List<Entry>, preferences:
   claim every pair in @preferences { pair.0 < @entries.size and pair.1 < @entries.size }
   // No patterns beat each other in a circle, even by containment that wasn't worked out.
   claim has_no_circle(@entries, @preferences)
+  // No link is missing from the exits.
+  claim @exits.size == @entries.size
+  claim every pair in @preferences { has_exit(@exits, pair.0, Stop { id: pair.1 }) }
+  claim every later, entry in @entries {
+    every id in 0..later {
+      has_exits_for(@exits, id, later, entry.earlier.get(id) else :disjoint)
+    }
+  }
 
 // Whether a chain has only the links that are known, or also each undecided pair, both ways.
 pub type Links = known | possible
@@ -34,7 +48,9 @@ pub table Refusal | message: Str {
   undecided       | "a comparison exceeded its budget, so that might go against a narrower pattern"
 }
 
-pub fn Ranking.new(budget: Size) -> Ranking { Ranking { budget, entries: [], preferences: Set() } }
+pub fn Ranking.new(budget: Size) -> Ranking {
+  Ranking { budget, entries: [], preferences: Set(), exits: [] }
+}
 
 pub fn Ranking.size(self) -> Size { @entries.size }
 
@@ -45,13 +61,20 @@ pub fn Ranking.add(edit self, take pattern: Pattern) {
   claim every id in 0..(old self).size() { @pattern(id) == (old self).pattern(id) }
   claim identical(@preferences, old @preferences) and @budget == old @budget
 
+  later = @entries.size
   var entry = Entry { pattern, earlier: Map() }
+  @exits.push([])
   for id, other in @entries {
     invariant entry.pattern == old pattern and entry.is_true_of(@entries[..id])
     invariant entry.has_tried(@entries[..id], @budget)
     invariant every known, _ in entry.earlier { known < id }
+    invariant @exits.size == later + 1 and keeps_exits(old @exits, @exits)
+    invariant every i in 0..id {
+      has_exits_for(@exits, i, later, entry.earlier.get(i) else :disjoint)
+    }
 
     found = relation.compare(other.pattern, entry.pattern, @budget)
+    add_exits(edit @exits, id, later, found)
     if found is not :disjoint { entry.earlier[id] = found }
   }
 
@@ -62,12 +85,26 @@ pub fn Ranking.add(edit self, take pattern: Pattern) {
   }
 }
 
+fn add_exits(edit exits: List<List<Stop>>, earlier: Size, later: Size, found: Relation) {
+  proved require earlier < later < exits.size
+  claim exits.size == (old exits).size and keeps_exits(old exits, exits)
+  claim has_exits_for(exits, earlier, later, found)
+
+  if found is :narrower | :undecided {
+    exits[earlier].push(Stop { id: later, is_by_containment: true })
+  }
+
+  if found is :wider | :undecided {
+    exits[later].push(Stop { id: earlier, is_by_containment: true })
+  }
+}
+
 // If patterns beat each other in a circle, a name that they all match would have no candidate. An
 // undecided pair counts as a link each way, or a pattern that's added later could close a circle.
 pub fn Ranking.prefer(edit self, winner: Size, loser: Size) fails Refusal {
   require winner < @size() and loser < @size()
   claim if fails { identical(self, old self) }
-  claim identical(self, Ranking { ..old self, preferences: @preferences })
+  claim identical(self, Ranking { ..old self, preferences: @preferences, exits: @exits })
   claim if succeeds {
     every pair: (Size, Size) {
       @is_preferred(pair.0, pair.1) == (pair == (winner, loser) or (old @preferences).has(pair))
@@ -81,12 +118,14 @@ pub fn Ranking.prefer(edit self, winner: Size, loser: Size) fails Refusal {
   }
 
   spec before = self
-  if not @is_known_to_beat(winner, loser) {
+  if @is_preferred(winner, loser) { return }
+  if not @is_known_narrower(winner, loser) {
     if @has_chain(loser, winner, :known) { fail :circular }
     if @has_chain(loser, winner, :possible) { fail :undecided }
   }
 
   @preferences.add((winner, loser))
+  @exits[winner].push(Stop { id: loser })
   proof allowed_preference_is_safe(before, @preferences, winner, loser)
 }
 
@@ -97,24 +136,24 @@ pub spec fn Ranking.refusal(self, winner: Size, loser: Size) -> Refusal? {
   if @leads_to(loser, winner, :possible) { :undecided } else { none }
 }
 
-// A chain of links leads from one pattern to another just if nothing cuts the second off.
+// A chain of links leads from one pattern to another just if no fence keeps them apart.
 pub spec fn Ranking.leads_to(self, start: Size, end: Size, links: Links) -> Bool {
   every stops: List<Stop> {
-    not (@cuts_off(stops, start, links) and has_both_stops(stops, end))
+    if @fences_in(stops, start, links) { stops_at(stops, end) }
   }
 }
 
-// Whether these stops don't include the start, and no link leads into them from outside.
-spec fn Ranking.cuts_off(self, stops: [Stop], start: Size, links: Links) -> Bool {
-  not stops.has(Stop { id: start }) and every stop in stops {
-    every other: Stop {
-      if @is_link(other, stop, links) { stops.has(other) }
+// Whether these stops include the start, and no link leads out of them.
+spec fn Ranking.fences_in(self, stops: [Stop], start: Size, links: Links) -> Bool {
+  stops.has(Stop { id: start }) and every stop in stops {
+    every next: Stop {
+      if @is_link(stop, next, links) { stops.has(next) }
     }
   }
 }
 
-spec fn has_both_stops(stops: [Stop], id: Size) -> Bool {
-  stops.has(Stop { id }) and stops.has(Stop { id, is_by_containment: true })
+spec fn stops_at(stops: [Stop], id: Size) -> Bool {
+  stops.has(Stop { id }) or stops.has(Stop { id, is_by_containment: true })
 }
 
 fn Ranking.has_chain(self, start: Size, end: Size, links: Links) -> Bool {
@@ -122,45 +161,39 @@ fn Ranking.has_chain(self, start: Size, end: Size, links: Links) -> Bool {
   claim result == @leads_to(start, end, links)
 
   first = Stop { id: start }
-  var unseen = @all_stops(), waiting: List<Stop> = [first]
-  unseen.retain(stop => stop != first)
+  var seen = Set.of([first]), waiting: List<Stop> = [first]
   while waiting.pop() is some(stop) {
-    invariant not unseen.has(first)
-    invariant every last: Stop {
-      if last.id == end { unseen.has(last) or waiting.has(last) }
-    }
-
-    invariant every reached in waiting { @reaches(start, reached, links) }
-    invariant every next in unseen {
-      every other: Stop {
-        if @is_link(other, next, links) { unseen.has(other) or waiting.has(other) }
-      }
-    }
+    invariant seen.has(first)
+    invariant every other in waiting { other.id < @size() and @reaches(start, other, links) }
+    invariant every other in seen { waiting.has(other) or @is_passed(seen, other, end, links) }
 
     prove @reaches(start, stop, links)
     if stop.id == end { return true }
-    prove every next in unseen {
-      if @is_link(stop, next, links) { @reaches(start, next, links) }
+    exits = @exits[stop.id]
+    for done, next in exits {
+      invariant seen.has(first)
+      invariant every other in waiting { other.id < @size() and @reaches(start, other, links) }
+      invariant every other in seen {
+        other == stop or waiting.has(other) or @is_passed(seen, other, end, links)
+      }
+
+      invariant every i in 0..done {
+        if @is_link(stop, exits[i], links) { seen.has(exits[i]) }
+      }
+
+      if not seen.has(next) and @is_link(stop, next, links) {
+        seen.add(next)
+        waiting.push(next)
+      }
     }
 
-    waiting.append(unseen.filter(next => @is_link(stop, next, links)))
-    unseen.retain(next => not @is_link(stop, next, links))
+    prove every next: Stop {
+      if @is_link(stop, next, links) { exits.has(next) }
+    }
   }
 
-  prove @cuts_off(unseen, start, links) and has_both_stops(unseen, end)
+  prove @fences_in(seen.keys(), start, links) and not stops_at(seen.keys(), end)
   false
-}
-
-fn Ranking.all_stops(self) -> List<Stop> {
-  claim every stop: Stop { result.has(stop) == (stop.id < @size()) }
-
-  var stops = List<Stop>()
-  for id in 0..@size() {
-    stops.push(Stop { id })
-    stops.push(Stop { id, is_by_containment: true })
-  }
-
-  stops
 }
 
 // Containment is transitive, so a possible chain never needs it twice in a row. Allowing that would

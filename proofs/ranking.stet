@@ -1,21 +1,53 @@
 // The terms and lemmas that the ranking's proofs use, mostly to show that it has no circle.
 part of ranking
 
-spec fn Ranking.reaches(self, start: Size, end: Stop, links: Links) -> Bool {
-  every stops: List<Stop> { not (@cuts_off(stops, start, links) and stops.has(end)) }
+spec fn has_exit(exits: [List<Stop>], id: Size, next: Stop) -> Bool {
+  id < exits.size and exits[id].has(next)
 }
 
-// Whether no chain arrives by a preference at this pattern, or at any that's inside it.
-spec fn Ranking.is_out_of_reach(self, unreached: [Stop], id: Size) -> Bool {
-  id < @size() and unreached.has(Stop { id }) and every inner in 0..@size() {
-    if is_inside(@pattern(inner), @pattern(id)) { unreached.has(Stop { id: inner }) }
+spec fn has_exits_for(exits: [List<Stop>], earlier: Size, later: Size, found: Relation) -> Bool {
+  goes_on = has_exit(exits, earlier, Stop { id: later, is_by_containment: true })
+  goes_back = has_exit(exits, later, Stop { id: earlier, is_by_containment: true })
+  match found {
+    :narrower => goes_on
+    :wider => goes_back
+    :undecided => goes_on and goes_back
+    :equivalent(_) | :overlapping(_) | :disjoint => true
   }
 }
 
-proof fn cut_off_is_out_of_reach(ranking: Ranking, unreached: List<Stop>, start: Size, id: Size) {
+spec fn keeps_exits(before: [List<Stop>], after: [List<Stop>]) -> Bool {
+  every id: Size {
+    every next: Stop {
+      if has_exit(before, id, next) { has_exit(after, id, next) }
+    }
+  }
+}
+
+spec fn Ranking.reaches(self, start: Size, end: Stop, links: Links) -> Bool {
+  every stops: List<Stop> {
+    if @fences_in(stops, start, links) { stops.has(end) }
+  }
+}
+
+// Whether this stop isn't the end, and every stop that it links to has been seen.
+spec fn Ranking.is_passed(self, seen: Set<Stop>, stop: Stop, end: Size, links: Links) -> Bool {
+  stop.id != end and every next: Stop {
+    if @is_link(stop, next, links) { seen.has(next) }
+  }
+}
+
+// Whether no chain arrives by a preference at this pattern, or at any that's inside it.
+spec fn Ranking.is_out_of_reach(self, reached: [Stop], id: Size) -> Bool {
+  id < @size() and not reached.has(Stop { id }) and every inner in 0..@size() {
+    if is_inside(@pattern(inner), @pattern(id)) { not reached.has(Stop { id: inner }) }
+  }
+}
+
+proof fn fenced_out_is_out_of_reach(ranking: Ranking, reached: List<Stop>, start: Size, id: Size) {
   require id < ranking.size()
-  require ranking.cuts_off(unreached, start, :possible) and has_both_stops(unreached, id)
-  claim ranking.is_out_of_reach(unreached, id)
+  require ranking.fences_in(reached, start, :possible) and not stops_at(reached, id)
+  claim ranking.is_out_of_reach(reached, id)
 
   prove every inner in 0..ranking.size() {
     if is_inside(ranking.pattern(inner), ranking.pattern(id)) {
@@ -26,14 +58,14 @@ proof fn cut_off_is_out_of_reach(ranking: Ranking, unreached: List<Stop>, start:
 
 proof fn better_is_out_of_reach(
   ranking: Ranking,
-  unreached: List<Stop>,
+  reached: List<Stop>,
   start: Size,
   better: Size,
   id: Size,
 ) {
-  require ranking.cuts_off(unreached, start, :possible) and ranking.is_out_of_reach(unreached, id)
+  require ranking.fences_in(reached, start, :possible) and ranking.is_out_of_reach(reached, id)
   require outranks(ranking.entries, ranking.preferences, better, id)
-  claim ranking.is_out_of_reach(unreached, better)
+  claim ranking.is_out_of_reach(reached, better)
 
   if is_inside(ranking.pattern(better), ranking.pattern(id)) {
     prove every inner in 0..ranking.size() {
@@ -50,7 +82,7 @@ proof fn better_is_out_of_reach(
   } else {
     prove ranking.is_link(Stop { id: better }, Stop { id }, :possible)
     prove ranking.is_link(Stop { id: better, is_by_containment: true }, Stop { id }, :possible)
-    cut_off_is_out_of_reach(ranking, unreached, start, better)
+    fenced_out_is_out_of_reach(ranking, reached, start, better)
   }
 }
 
@@ -96,18 +128,18 @@ proof fn preferring_closes_no_circle(
   after: Preferences,
   winner: Size,
   loser: Size,
-  unreached: List<Stop>,
+  reached: List<Stop>,
   ids: List<Size>,
 ) {
-  spec rest = ids.filter(id => ranking.is_out_of_reach(unreached, id))
+  spec rest = ids.filter(id => ranking.is_out_of_reach(reached, id))
 
   require winner < ranking.size() and loser < ranking.size()
   require every pair in after { pair == (winner, loser) or ranking.preferences.has(pair) }
-  require ranking.cuts_off(unreached, loser, :possible) and has_both_stops(unreached, winner)
+  require ranking.fences_in(reached, loser, :possible) and not stops_at(reached, winner)
 
   claim not is_circle(ranking.entries, after, ids)
 
-  cut_off_is_out_of_reach(ranking, unreached, loser, winner)
+  fenced_out_is_out_of_reach(ranking, reached, loser, winner)
   prove not is_circle(ranking.entries, ranking.preferences, ids)
   prove not is_circle(ranking.entries, ranking.preferences, rest)
   if is_circle(ranking.entries, after, ids) {
@@ -116,7 +148,7 @@ proof fn preferring_closes_no_circle(
     } by {
       if ids.first_where(other => outranks(ranking.entries, after, other, id)) is some(better) {
         prove outranks(ranking.entries, ranking.preferences, better, id)
-        better_is_out_of_reach(ranking, unreached, loser, better, id)
+        better_is_out_of_reach(ranking, reached, loser, better, id)
       }
     }
   }
@@ -141,12 +173,12 @@ proof fn allowed_preference_is_safe(
   claim has_no_circle(ranking.entries, after)
 
   prove every ids: List<Size> { not is_circle(ranking.entries, after, ids) } by {
-    prove every unreached: List<Stop> {
-      if ranking.cuts_off(unreached, loser, :possible) and has_both_stops(unreached, winner) {
+    prove every reached: List<Stop> {
+      if ranking.fences_in(reached, loser, :possible) and not stops_at(reached, winner) {
         not is_circle(ranking.entries, after, ids)
       }
     } by {
-      preferring_closes_no_circle(ranking, after, winner, loser, unreached, ids)
+      preferring_closes_no_circle(ranking, after, winner, loser, reached, ids)
     }
   }
 }
