@@ -1,5 +1,5 @@
 import narrowest { BadPattern, Duplicate, Registry }
-import ./helpers { answer, registry_of }
+import ./helpers { answer, costly_a, registry_of }
 
 test "a lookup returns the narrowest match's value" {
   var handlers = Registry<Text>.new()
@@ -55,6 +55,16 @@ test "an undecided comparison doesn't matter if a narrower pattern beats both" {
   name = "a".repeat(30) + "b".repeat(50)
   expect answer(registry_of([hard, other]), name) == "undecided {hard} {other}"
   expect answer(registry_of([hard, other, name]), name) == "found {name}"
+}
+
+test "a pattern that's known to have lost is never offered, and doesn't hide the winner" {
+  (child, parent, grandparent) = ("{costly_a}b", "a?", "*?*?*")
+  expect narrowest.compare(child, grandparent, budget: 7500) == :undecided
+  var registry = registry_of([grandparent, parent, child], budget: 7500)
+  expect answer(registry, "ab") == "found {child}"
+
+  registry.add("ab", 3)
+  expect answer(registry, "ab") == "undecided {child} ab"
 }
 
 test "two patterns can be compared without a registry" {
