@@ -318,6 +318,15 @@ pub fn Ranking.choose(self, name: [Char]) -> Choice {
       }
   }
 
+  // It leaves a real choice, and never offers a pattern that's known to have lost.
+  claim if result is :undecided(ids) {
+    ids.size > 1 and every id in ids {
+      every other in 0..@size() {
+        not (@pattern(other).accepts(name) and @is_known_to_beat(other, id))
+      }
+    }
+  }
+
   matches = @matching(name)
   if matches.is_empty() { return :unmatched }
   leaders = @unbeaten(matches)
