@@ -49,7 +49,8 @@ pub type Lookup<Value: Owned> =
   | found(Match<Value>)
   // Two or more patterns match, and nothing that matches beats them.
   | tied(List<Match<Value>>)
-  // The answer is among these, but two of them couldn't be compared within the budget.
+  // Nothing is known to beat these two or more, and the answer is among them. But one of them
+  // couldn't be compared with another match within the budget.
   | undecided(List<Match<Value>>)
 
 // Two patterns in the order they were added, and a name that matches both.

@@ -313,8 +313,8 @@ pub fn Ranking.choose(self, name: [Char]) -> Choice {
       and (every id: Size {
         if @is_candidate(id, name) { ids.has(id) }
       })
-      and any a in ids {
-        any b in ids { @is_undecided(a, b) }
+      and any id in ids {
+        any other in 0..@size() { @pattern(other).accepts(name) and @is_undecided(other, id) }
       }
   }
 
@@ -330,19 +330,21 @@ pub fn Ranking.choose(self, name: [Char]) -> Choice {
   matches = @matching(name)
   if matches.is_empty() { return :unmatched }
   leaders = @unbeaten(matches)
-  prove not leaders.is_empty() by { some_pattern_is_unbeaten(self, matches) }
   prove every id: Size {
     if @is_candidate(id, name) { leaders.has(id) }
   }
 
-  if @has_doubt(leaders, matches) { return :undecided(@with_doubts(leaders, matches)) }
+  // Some match is a candidate, so a lone leader has won whatever is undecided.
+  proof some_match_is_a_candidate(self, matches, name)
+  if leaders is [winner] { return :found(winner) }
+  if @has_doubt(leaders, matches) { return :undecided(leaders) }
   prove every id in leaders { @is_candidate(id, name) } by {
     prove every other in matches { not @beats(other, id) } by {
       beating_is_noticed(self, other, id, name)
     }
   }
 
-  if leaders is [winner] { :found(winner) } else { :tied(leaders) }
+  :tied(leaders)
 }
 
 fn Ranking.unbeaten(self, matches: [Size]) -> List<Size> {
@@ -363,24 +365,6 @@ fn Ranking.has_doubt(self, leaders: [Size], matches: [Size]) -> Bool {
   claim never panics
 
   leaders.any(leader => matches.any(id => @is_undecided(id, leader)))
-}
-
-// Returns the leaders, and the matches that they couldn't be compared with.
-fn Ranking.with_doubts(self, leaders: [Size], matches: [Size]) -> List<Size> {
-  proved require every id in matches { id < @size() }, every id in leaders { matches.has(id) }
-  claim every id: Size {
-    result.has(id)
-      == (matches.has(id) and any leader in leaders { id == leader or @is_undecided(id, leader) })
-  }
-
-  claim if is_increasing(matches) { is_increasing(result) }
-  claim if @has_doubt(leaders, matches) {
-    any a in result {
-      any b in result { @is_undecided(a, b) }
-    }
-  }
-
-  matches.filter(id => leaders.any(leader => id == leader or @is_undecided(id, leader)))
 }
 
 fn Ranking.matching(self, name: [Char]) -> List<Size> {

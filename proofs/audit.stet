@@ -123,7 +123,7 @@ pub proof fn resolved_pairs_leave_no_tie(ranking: Ranking, name: List<Char>) {
 
   if ranking.choose(name) is :undecided(ids) {
     prove every a in ids {
-      every b in ids { not ranking.is_undecided(a, b) }
+      every b in 0..ranking.size() { not ranking.is_undecided(b, a) }
     } by {
       prove a == b or is_resolved(ranking, min(a, b), max(a, b))
     }

@@ -154,10 +154,19 @@ proof fn preferring_closes_no_circle(
   }
 }
 
-proof fn some_pattern_is_unbeaten(ranking: Ranking, ids: List<Size>) {
-  require not ids.is_empty(), every id in ids { id < ranking.size() }
-  claim any id in ids {
-    every other in ids { not ranking.is_known_to_beat(other, id) }
+proof fn some_match_is_a_candidate(ranking: Ranking, ids: List<Size>, name: List<Char>) {
+  require not ids.is_empty()
+  require every id: Size {
+    ids.has(id) == (id < ranking.size() and ranking.pattern(id).accepts(name))
+  }
+
+  claim any id in ids { ranking.is_candidate(id, name) }
+
+  prove not is_circle(ranking.entries, ranking.preferences, ids)
+  prove every id in ids {
+    every other in ids {
+      if ranking.beats(other, id) { outranks(ranking.entries, ranking.preferences, other, id) }
+    }
   }
 }
 
