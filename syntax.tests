@@ -44,6 +44,10 @@ test "a mistake is refused, with its position" {
   expect parse(each(`a\`, `[\`)) fails BadPattern { position: 1, mistake: :trailing_backslash, .. }
 }
 
+test "a class is refused even if its name is a ] or is missing" {
+  expect parse(each("[[.].]]", "[[=]=]]", "[[::]]")) fails BadPattern { mistake: :named_class, .. }
+}
+
 test "a mistake's message counts from 1" {
   _ = parse("*.[ch") catch e {
     expect "{e}" == "in the pattern *.[ch at character 3, this [ has no ] to close it"
