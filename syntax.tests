@@ -61,22 +61,21 @@ test "no text makes the parser panic" (text: Text) {
   _ = parse(text) catch _ { return }
 }
 
-// Every text of at most this many characters from the alphabet.
+// Every text that's made of at most this many pieces. The alphabet has a space between pieces.
 fn all_texts(alphabet: Str, max_size: Size) -> List<Text> {
   if max_size == 0 { return [""] }
   var texts: List<Text> = [""]
   for rest in all_texts(alphabet, max_size - 1) {
-    for char in alphabet.chars { texts.push("{char}{rest}") }
+    for piece in alphabet.words() { texts.push("{piece}{rest}") }
   }
 
   texts
 }
 
-test "every short pattern that's accepted means what it does to fnmatch" {
-  set_time_limit(120s)
-  names = all_texts(`ac]-!`, 2) + all_texts(`b[\*`, 1)
+// Returns how many of the texts were accepted.
+fn expect_as_in_fnmatch(texts: [Text], names: [Text]) -> Int {
   var accepted = 0
-  for text in all_texts(`ac*?[]!-\`, 5) {
+  for text in texts {
     pattern = parse(text) catch _ { continue }
     accepted += 1
     for name in names {
@@ -85,5 +84,17 @@ test "every short pattern that's accepted means what it does to fnmatch" {
     }
   }
 
-  expect accepted > 30_000
+  accepted
+}
+
+test "every short pattern that's accepted means what it does to fnmatch" {
+  set_time_limit(120s)
+  names = all_texts(`a c ] - !`, 2) + all_texts(`b [ \ *`, 1)
+  expect expect_as_in_fnmatch(all_texts(`a c * ? [ ] ! - \`, 5), names) > 30_000
+}
+
+test "a set with the halves of classes in it is refused, or means what it does to fnmatch" {
+  set_time_limit(120s)
+  sets = all_texts(`[: :] [. .] [= =] ] a - ^ \`, 4).map(members => "[{members}]")
+  expect expect_as_in_fnmatch(sets, all_texts(`a [ ] : . = ^`, 2)) > 5_000
 }
