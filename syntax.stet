@@ -84,7 +84,11 @@ fn Reader.is_at_named_class(self) -> Bool {
   mark = @peek(1) else return false
   if mark is not (':' | '.' | '=') { return false }
   name_and_mark = @chars[@at + 2..].find(']') else return false
-  name_and_mark >= 2 and @peek(1 + name_and_mark) == mark
+  match name_and_mark {
+    0 => mark != ':' and @peek(3) == mark and @peek(4) == ']'  // The name is a ], as in [.].].
+    1 => mark == ':' and @peek(2) == mark                      // The name is missing, as in [::].
+    else => @peek(1 + name_and_mark) == mark
+  }
 }
 
 // The caller has seen that there's a character to read.
