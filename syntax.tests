@@ -61,6 +61,10 @@ test "no text makes the parser panic" (text: Text) {
   _ = parse(text) catch _ { return }
 }
 
+test "a long set of classes' opening halves is read in time" {
+  expect parse("[{"[:".repeat(1_000_000)}a]").steps.size == 1
+}
+
 // Every text that's made of at most this many pieces. The alphabet has a space between pieces.
 fn all_texts(alphabet: Str, max_size: Size) -> List<Text> {
   if max_size == 0 { return [""] }
