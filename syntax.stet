@@ -1,4 +1,5 @@
 // Reads a pattern's text, which is written as for the shell's `case` or C's fnmatch.
+import cost
 import ./char_set { CharRange, CharSet }
 import ./pattern { Pattern, Step }
 
@@ -20,6 +21,9 @@ BadPattern is Shown {
 }
 
 pub fn parse(text: Str) -> Pattern fails BadPattern {
+  // No budget covers this, so it has to take linear time.
+  claim cost.steps() <= 50 * (text.size + 1)
+
   var reader = Reader { chars: text.char_list() }
   var steps = List<Step>(), follows_star = false
   while reader.peek() is not none {
