@@ -23,10 +23,14 @@ BadPattern is Shown {
 pub fn parse(text: Str) -> Pattern fails BadPattern {
   // No budget covers this, so it has to take linear time.
   claim cost.steps() <= 50 * (text.size + 1)
+  claim never panics
 
   var reader = Reader { chars: text.char_list() }
   var steps = List<Step>(), follows_star = false
   while reader.peek() is not none {
+    invariant reader.at <= reader.chars.size <= text.size
+    invariant cost.steps() <= 10 * (text.size + 1) + reader.progress()
+
     if reader.skip('*') {
       follows_star = true
     } else {
@@ -44,7 +48,11 @@ pub spec fn spells(text: Str, pattern: Pattern) -> Bool {
   parse(text) returns parsed and parsed == pattern
 }
 
-type Reader { chars: List<Char>, at: Size = 0 }
+// `bracket` is where the latest search for a ] ended, so that no stretch is searched twice.
+type Reader { chars: List<Char>, at: Size = 0, bracket: Size = 0 }
+
+// The work that has been paid for by moving forward.
+spec fn Reader.progress(self) -> Int { 4 * @at + min(@bracket, @chars.size) }
 
 fn Reader.read_step(edit self) -> CharSet {
   if @skip('?') { return :outside([]) }
@@ -52,6 +60,11 @@ fn Reader.read_step(edit self) -> CharSet {
 }
 
 fn Reader.read_set(edit self) -> CharSet {
+  proved require @at < @chars.size
+  claim @chars == old @chars and old @at < @at <= @chars.size
+  claim cost.steps() + 2
+    <= @progress() - (old self).progress() + if fails { 10 * @chars.size } else { 0 }
+
   start = @at
   @at += 1
   is_negated = @skip('!') or @skip('^')
@@ -59,6 +72,9 @@ fn Reader.read_set(edit self) -> CharSet {
 
   // A set is never empty, so a ] that comes first is a member.
   while ranges.is_empty() or not @skip(']') {
+    invariant @chars == old @chars and start < @at <= @chars.size
+    invariant cost.steps() + 2 <= @progress() - (old self).progress()
+
     if @peek() is none { fail @error(start, :unclosed_set) }
     ranges.push(@read_range())
   }
@@ -83,16 +99,24 @@ fn Reader.read_member(edit self) -> Char {
 }
 
 // POSIX has [:name:], [.name.] and [=name=]. Without their closing half, they're plain members.
-fn Reader.is_at_named_class(self) -> Bool {
+fn Reader.is_at_named_class(edit self) -> Bool {
   if @peek() != '[' { return false }
   mark = @peek(1) else return false
   if mark is not (':' | '.' | '=') { return false }
-  name_and_mark = @chars[@at + 2..].find(']') else return false
+  bracket = @find_bracket(@at + 2) else return false
+  name_and_mark = bracket - (@at + 2)
   match name_and_mark {
     0 => mark != ':' and @peek(3) == mark and @peek(4) == ']'  // The name is a ], as in [.].].
     1 => mark == ':' and @peek(2) == mark                      // The name is missing, as in [::].
     else => @peek(1 + name_and_mark) == mark
   }
+}
+
+// Returns the position of the first ] from `start` on. No call starts before the previous one did.
+fn Reader.find_bracket(edit self, start: Size) -> Size? {
+  @bracket = max(@bracket, start)
+  while (try @chars.get(@bracket)) != ']' { @bracket += 1 }
+  @bracket
 }
 
 // The caller has seen that there's a character to read.
