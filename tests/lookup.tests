@@ -24,6 +24,12 @@ test "a short pattern beats a long one that contains it, in any order" {
   expect answer(registry, "") == "found *"
 }
 
+test "the narrower pattern wins in both orders or in neither, even at the budget's edge" {
+  (inner, outer, budget) = ("b*?_ba_.", "?*a*.*", 5 * each(200..250))
+  expect (registry_of([inner, outer], budget).lookup("bx_ba_.") is :found(_))
+    == (registry_of([outer, inner], budget).lookup("bx_ba_.") is :found(_))
+}
+
 test "a tie has all of the narrowest matches, and no wider one" {
   registry = registry_of(["*", "test_*", "*.txt", "*_old*", "*.md"])
   expect answer(registry, "test_old.txt") == "tied test_* *.txt *_old*"
