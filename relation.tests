@@ -81,3 +81,32 @@ test "a small budget gives the full answer or none" (a: Pieces, b: Pieces, units
   answer = relate(first, second, Size(units) * 4)
   expect answer == :undecided or answer == relate(first, second)
 }
+
+// Returns the answer, and what's left of the budget.
+fn measure(a: [Piece], b: [Piece]) -> (Relation, Size) {
+  var budget = Budget.new(100_000)
+  answer = decide(syntax.parse(model.text_of(a)), syntax.parse(model.text_of(b)), edit budget)
+  (answer, budget.left)
+}
+
+fn expect_same_both_ways(a: [Piece], b: [Piece]) {
+  (answer, left) = measure(a, b)
+  mirrored: Relation = match answer {
+    :narrower => :wider
+    :wider => :narrower
+    else => answer
+  }
+
+  expect measure(b, a) == (mirrored, left)
+}
+
+// The order of a search only shows where both patterns have several stars.
+test "a comparison costs the same, and has the same example, either way round" {
+  set_time_limit(120s)
+  patterns = model.all_patterns(3)
+    .filter(pieces => not pieces.has(:star))
+    .map(pieces => pieces.flat_map(piece => [Piece.star, piece]))
+  for at, a in patterns {
+    for b in patterns[..at] { expect_same_both_ways(a, b) }
+  }
+}
