@@ -34,5 +34,6 @@
 - An example is short, and uses letters and digits where it easily can. It may be empty, and isn't
   always a legal file name.
 - A pattern that matches nothing is disjoint from every other.
-- Right at the budget's edge, whether a pair is decided may depend on which was added first.
-- The audit's search for a name that ties has a budget of its own for each pair.
+- Whether two patterns can be compared within the budget doesn't depend on which was added first.
+- The audit's search for a name that ties has a budget of its own for each pair. Right at its edge,
+  whether that search finishes may depend on the order in which the patterns were added.

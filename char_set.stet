@@ -3,6 +3,8 @@
 // Both ends are included.
 pub data CharRange { low: Char, high: Char }
 
+CharRange is Ordered
+
 pub type CharSet = literal(Char) | among(List<CharRange>) | outside(List<CharRange>)
 
 pub fn CharSet.has(self, char: Char) -> Bool {
@@ -28,6 +30,15 @@ pub fn CharSet.weight(self) -> Size {
   match self {
     :literal(_) => 1
     :among(ranges) | :outside(ranges) => max(ranges.size, 1)
+  }
+}
+
+// Different sets have different keys.
+pub fn CharSet.sort_key(self) -> (Int, List<CharRange>) {
+  match self {
+    :literal(only) => (0, [CharRange { low: only, high: only }])
+    :among(ranges) => (1, ranges)
+    :outside(ranges) => (2, ranges)
   }
 }
 

@@ -99,6 +99,17 @@ fn Pattern.may_end_like(self, name: [Char]) -> Bool {
   true
 }
 
+// An arbitrary order, in which one of any two different patterns comes first.
+pub fn Pattern.sorts_before(self, other: Pattern) -> Bool {
+  for at in 0..min(@steps.size, other.steps.size) {
+    (mine, theirs) = (@steps[at], other.steps[at])
+    if mine.follows_star != theirs.follows_star { return theirs.follows_star }
+    if mine.chars != theirs.chars { return mine.chars.sort_key() < theirs.chars.sort_key() }
+  }
+
+  (@steps.size, @ends_with_star) < (other.steps.size, other.ends_with_star)
+}
+
 // Whether two patterns plainly start or end differently, as *.c and *.h do. Most pairs in a
 // registry do, and this is far quicker than a search.
 pub fn Pattern.differs_at_an_end(self, other: Pattern) -> Bool {

@@ -64,7 +64,15 @@ fn decide(a: Pattern, b: Pattern, edit budget: Budget) -> Relation fails OverBud
   claim if succeeds { holds(result, a, b) and result is not :undecided }
 
   if a.differs_at_an_end(b) { return :disjoint }
-  example = find_example(a, b, [], edit budget) else return :disjoint
+
+  // A search's cost depends on which pattern it takes first, so that mustn't be up to the caller.
+  common = if a.sorts_before(b) {
+    find_example(a, b, [], edit budget)
+  } else {
+    find_example(b, a, [], edit budget)
+  }
+
+  example = common else return :disjoint
   match (check_subset(a, b, edit budget), check_subset(b, a, edit budget)) {
     (true, true) => :equivalent(example)
     (true, false) => :narrower
