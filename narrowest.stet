@@ -137,6 +137,7 @@ pub fn Registry.add(edit self, pattern: Str, take value: Value) fails BadPattern
 // Makes `winner` beat `over` on every name that they both match. This can't make a pattern beat a
 // narrower one, and a failure changes nothing.
 pub fn Registry.prefer(edit self, winner: Str, over: Str) fails UnknownPattern | BadPreference {
+  claim never panics
   claim if fails { identical(self, old self) }
   claim identical(@entries, old @entries) and @ranking.budget == old @ranking.budget
   claim (fails UnknownPattern) == not (@ids.has(winner) and @ids.has(over))
@@ -206,6 +207,7 @@ pub fn Registry.audit(self) -> Audit {
 // Returns every pattern, each after all of its parents. Preferences play no part. A pair that the
 // audit calls undecided isn't linked, so a parent may then have a pattern in between after all.
 pub fn Registry.hierarchy(self) -> List<Placement> {
+  claim never panics
   claim if hierarchy.arrange(@ranking) returns places {
     result.size == places.size and every at, place in places { @is_placement_of(result[at], place) }
   }
