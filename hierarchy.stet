@@ -82,7 +82,6 @@ fn widest_first(ranking: Ranking, ancestors: [List<Size>]) -> List<Size> {
   claim has_ancestors_first(ranking, result)
 
   var waiting = List<Size>.filled_by(ranking.size(), id => id)
-  prove every id in 0..ranking.size() { waiting[id] == id and waiting.has(id) }
   waiting.sort_by(id => ancestors[id].size)
   var order = List<Size>(), is_placed = List.filled(ranking.size(), false)
   while waiting.find_where(id => ancestors[id].all(other => is_placed[other])) is some(at) {

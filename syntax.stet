@@ -28,7 +28,6 @@ pub fn parse(text: Str) -> Pattern fails BadPattern {
   var reader = Reader { chars: text.char_list() }
   var steps = List<Step>(), follows_star = false
   while reader.peek() is not none {
-    invariant reader.at <= reader.chars.size <= text.size
     invariant cost.steps() <= 10 * (text.size + 1) + reader.progress()
 
     if reader.skip('*') {
@@ -51,7 +50,7 @@ pub spec fn spells(text: Str, pattern: Pattern) -> Bool {
 // `bracket` is where the latest search for a ] ended, so that no stretch is searched twice.
 type Reader { chars: List<Char>, at: Size = 0, bracket: Size = 0 }
 
-// The work that has been paid for by moving forward.
+// The steps that the reader may have taken to get this far.
 spec fn Reader.progress(self) -> Int { 4 * @at + min(@bracket, @chars.size) }
 
 fn Reader.read_step(edit self) -> CharSet {

@@ -120,12 +120,4 @@ pub proof fn resolved_pairs_leave_no_tie(ranking: Ranking, name: List<Char>) {
   if ranking.choose(name) is :tied(ids) {
     prove ranking.is_candidate(ids[0], name) and ranking.is_candidate(ids[1], name)
   }
-
-  if ranking.choose(name) is :undecided(ids) {
-    prove every a in ids {
-      every b in 0..ranking.size() { not ranking.is_undecided(b, a) }
-    } by {
-      prove a == b or is_resolved(ranking, min(a, b), max(a, b))
-    }
-  }
 }

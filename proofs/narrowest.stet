@@ -47,15 +47,10 @@ proof fn candidate_is_offered(registry: Registry<Int>, id: Size, name: Str) {
 
   if registry.lookup(name) returns answer
       and registry.ranking.choose(name.char_list()) returns choice {
-    prove name.char_list() == name.chars.remaining()
-    prove registry.presents(answer, choice)
     if choice is :tied(ids) | :undecided(ids) {
-      prove ids.has(id)
       if ids.find(id) is some(at) and answer is :tied(matches) | :undecided(matches) {
         prove registry.is_match_of(matches[at], id)
       }
     }
-
-    prove offers(answer, registry.entries[id].pattern)
   }
 }

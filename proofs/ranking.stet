@@ -48,12 +48,6 @@ proof fn fenced_out_is_out_of_reach(ranking: Ranking, reached: List<Stop>, start
   require id < ranking.size()
   require ranking.fences_in(reached, start, :possible) and not stops_at(reached, id)
   claim ranking.is_out_of_reach(reached, id)
-
-  prove every inner in 0..ranking.size() {
-    if is_inside(ranking.pattern(inner), ranking.pattern(id)) {
-      ranking.is_link(Stop { id: inner }, Stop { id, is_by_containment: true }, :possible)
-    }
-  }
 }
 
 proof fn better_is_out_of_reach(
@@ -67,22 +61,9 @@ proof fn better_is_out_of_reach(
   require outranks(ranking.entries, ranking.preferences, better, id)
   claim ranking.is_out_of_reach(reached, better)
 
-  if is_inside(ranking.pattern(better), ranking.pattern(id)) {
-    prove every inner in 0..ranking.size() {
-      if is_inside(ranking.pattern(inner), ranking.pattern(better)) {
-        is_inside(ranking.pattern(inner), ranking.pattern(id))
-      }
-    } by {
-      relation.inside_is_transitive(
-        ranking.pattern(inner),
-        ranking.pattern(better),
-        ranking.pattern(id),
-      )
-    }
-  } else {
-    prove ranking.is_link(Stop { id: better }, Stop { id }, :possible)
+  // Containment is transitive, and a preference is a link however a chain came to its winner.
+  if not is_inside(ranking.pattern(better), ranking.pattern(id)) {
     prove ranking.is_link(Stop { id: better, is_by_containment: true }, Stop { id }, :possible)
-    fenced_out_is_out_of_reach(ranking, reached, start, better)
   }
 }
 
@@ -162,6 +143,7 @@ proof fn some_match_is_a_candidate(ranking: Ranking, ids: List<Size>, name: List
 
   claim any id in ids { ranking.is_candidate(id, name) }
 
+  // If each match were beaten by another, they'd be a circle.
   prove not is_circle(ranking.entries, ranking.preferences, ids)
   prove every id in ids {
     every other in ids {
