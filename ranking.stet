@@ -100,7 +100,7 @@ fn add_exits(edit exits: List<List<Stop>>, earlier: Size, later: Size, found: Re
 }
 
 // If patterns beat each other in a circle, a name that they all match would have no candidate. An
-// undecided pair counts as a link each way, or a pattern that's added later could close a circle.
+// undecided pair counts as a link each way, since either of the two may be the narrower.
 pub fn Ranking.prefer(edit self, winner: Size, loser: Size) fails Refusal {
   require winner < @size() and loser < @size()
   claim if fails { identical(self, old self) }

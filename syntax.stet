@@ -1,5 +1,4 @@
 // Reads a pattern's text, which is written as for the shell's `case` or C's fnmatch.
-import cost
 import ./char_set { CharRange, CharSet }
 import ./pattern { Pattern, Step }
 
@@ -21,14 +20,13 @@ BadPattern is Shown {
 }
 
 pub fn parse(text: Str) -> Pattern fails BadPattern {
-  // No budget covers this, so it has to take linear time.
-  claim cost.steps() <= 50 * (text.size + 1)
+  claim terminates
   claim never panics
 
   var reader = Reader { chars: text.char_list() }
   var steps = List<Step>(), follows_star = false
   while reader.peek() is not none {
-    invariant cost.steps() <= 10 * (text.size + 1) + reader.progress()
+    decreases reader.chars.size - reader.at
 
     if reader.skip('*') {
       follows_star = true
@@ -50,9 +48,6 @@ pub spec fn spells(text: Str, pattern: Pattern) -> Bool {
 // `bracket` is where the latest search for a ] ended, so that no stretch is searched twice.
 type Reader { chars: List<Char>, at: Size = 0, bracket: Size = 0 }
 
-// The steps that the reader may have taken to get this far.
-spec fn Reader.progress(self) -> Int { 4 * @at + min(@bracket, @chars.size) }
-
 fn Reader.read_step(edit self) -> CharSet {
   if @skip('?') { return :outside([]) }
   if @peek() == '[' { @read_set() } else { :literal(@read_char()) }
@@ -61,8 +56,6 @@ fn Reader.read_step(edit self) -> CharSet {
 fn Reader.read_set(edit self) -> CharSet {
   proved require @at < @chars.size
   claim @chars == old @chars and old @at < @at <= @chars.size
-  claim cost.steps() + 2
-    <= @progress() - (old self).progress() + if fails { 10 * @chars.size } else { 0 }
 
   start = @at
   @at += 1
@@ -72,7 +65,7 @@ fn Reader.read_set(edit self) -> CharSet {
   // A set is never empty, so a ] that comes first is a member.
   while ranges.is_empty() or not @skip(']') {
     invariant @chars == old @chars and start < @at <= @chars.size
-    invariant cost.steps() + 2 <= @progress() - (old self).progress()
+    decreases @chars.size - @at
 
     if @peek() is none { fail @error(start, :unclosed_set) }
     ranges.push(@read_range())

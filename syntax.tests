@@ -65,6 +65,14 @@ test "a long set of classes' opening halves is read in time" {
   expect parse("[{"[:".repeat(1_000_000)}a]").steps.size == 1
 }
 
+// No budget covers the parser. If it took quadratic time, this would exceed the test's limits.
+test "a long run of any two special characters is read in time, in a set or out of one" {
+  special = `* [ ] - : . \`.words().list()
+  run = "{special[each(0..7)]}{special[each(0..7)]}".repeat(250_000)
+  pattern = parse("{each("", "[")}{run}a]") catch _ { return }
+  expect not pattern.steps.is_empty()
+}
+
 // Every text that's made of at most this many pieces. The alphabet has a space between pieces.
 fn all_texts(alphabet: Str, max_size: Size) -> List<Text> {
   if max_size == 0 { return [""] }
