@@ -1,23 +1,7 @@
 # Notes
 
 ## Open questions
-- **Are names paths?** The spec only speaks of names, so `/` and a leading dot are ordinary
-  characters, and `**` means the same as `*`.
-- **Does an overlap need a preference if narrower patterns take all of its names?** We say no. The
-  audit still shows it with an example, but as settled.
-- **What if two different patterns match exactly the same names,** as `*?` and `?*` do? Neither is
-  narrower, so they tie until one is preferred.
-- **Is a pair a conflict if a pattern that couldn't be compared with it may take every name that
-  ties?** We say that it's undecided, since a larger budget may settle it.
-- **May preferences form a circle that no one name goes round?** With `*.c` over `test_*` over `*.h`
-  over `lib_*`, we refuse `lib_*` over `*.c`. Allowing it would take a search for a name that the
-  whole circle matches, in each `prefer` and `add`.
-- **Should matching a name have a budget too?** It has none, so a lookup always has an answer. But
-  patterns thousands of characters long can then hold up a lookup or an audit for seconds.
-- **Should a set that lists hundreds of characters fit the default budget?** It may not, and then the
-  caller has to give a larger one. The alternative is a more elaborate search.
-- **Is a pattern that matches nothing narrower than the others?** We say that it's disjoint from all
-  of them, so it has no parents. No lookup could tell the difference.
+None.
 
 ## Rules that must always hold
 1. A pattern always beats one that strictly contains it, whatever their lengths, the order in which
@@ -31,7 +15,22 @@
 7. Patterns never beat each other in a circle, so a name that matches always has a candidate.
 8. The hierarchy has each pattern once, after its parents, and they really contain it.
 
+With path patterns those hold of paths, and so do these:
+
+9. A path pattern always beats one that matches strictly more paths, however either is spelled.
+10. Every example is a path, and really matches both patterns.
+11. If the audit is clean, no path ties.
+
 ## Other rules
+- Names are only paths if I choose path patterns, for a registry or for one comparison.
+- An overlap needs no preference if narrower patterns take all of its names. The audit shows it with
+  an example, as settled.
+- Two patterns that match exactly the same names, as `*?` and `?*` do, tie until one is preferred.
+- A pair is undecided, and not a conflict, if a pattern that couldn't be compared with it may take
+  every name that ties.
+- A pattern that matches nothing is disjoint from all the others, so it has no parents.
+- Matching a name has no budget, so a lookup always has an answer, however long it takes.
+- A set that lists hundreds of characters may not fit the default budget, and then needs a larger one.
 - Tied candidates, and the two patterns of an overlap, are listed in the order they were added.
 - Preferences aren't transitive. With a over b and b over c, a name that only a and c match ties.
 - Preferring a pattern over another doesn't prefer it over those that are narrower than the loser.
@@ -45,3 +44,17 @@
 - Whether two patterns can be compared within the budget doesn't depend on which was added first.
 - The audit's search for a name that ties has a budget of its own for each pair. Right at its edge,
   whether that search finishes may depend on the order in which the patterns were added.
+
+## Other rules for path patterns
+- A path is one or more non-empty segments joined by single slashes. Any other name is unmatched,
+  and plays no part in ranking patterns or in a tie.
+- `*`, `?` and sets never match a slash. `**` as a whole segment matches zero or more segments, or
+  one or more if it's the last.
+- A pattern with braces is one pattern, known by its text as written and ranked by the paths of all
+  its spellings together. One budget covers comparing it with another.
+- A pattern is refused if it has an unmatched brace or more than 1,000 spellings, or if a spelling
+  has an empty segment, or two stars in a row that aren't a whole segment.
+- Sets and backslashes are read before braces, so a set can't begin in one alternative and end in
+  another. Stars are read after, so `{*,a}*` has the spelling `**`.
+- A set that only lists a slash is accepted, and matches nothing.
+- A pattern with several mistakes is refused for one of them, which needn't be the first.
