@@ -2,48 +2,108 @@
 part proofs/pattern
 
 import ./char_set { CharSet }
+import ./threads
 
-// A step matches one character, which may have a star before it.
-pub data Step { follows_star: Bool, chars: CharSet }
+// What may come between two steps. A star in a name's pattern is :anything. In a path's, `*` is
+// :in_segment, `**/` is :folders, and `**/*` or a last `**` is :anything.
+pub type Gap = nothing | in_segment | folders | anything
 
-// A position in a pattern is the number of steps that have been matched. Folding each star into a
-// position means that every move reads exactly one character.
-pub data Pattern { steps: List<Step>, ends_with_star: Bool }
+// A step matches one character, which may have a gap before it.
+pub data Step { gap: Gap, chars: CharSet }
 
-// Whether a character can be skipped at this position.
-pub fn Pattern.has_star(self, at: Size) -> Bool {
-  if at < @steps.size { @steps[at].follows_star } else { at == @steps.size and @ends_with_star }
+pub data Pattern { steps: List<Step>, last_gap: Gap, is_path: Bool = false }
+
+// `at` is the number of steps that have been matched. Folding each gap into a position means that
+// every move reads exactly one character. Only a path has segments to start.
+pub data Position { at: Size, starts_segment: Bool }
+
+pub fn Pattern.start(self) -> Position { Position { at: 0, starts_segment: @is_path } }
+
+pub fn Pattern.is_end(self, position: Position) -> Bool {
+  position.at == @steps.size and not position.starts_segment
 }
 
-// Whether this character leads to the next position.
-pub fn Pattern.allows(self, at: Size, char: Char) -> Bool {
+fn Pattern.gap(self, at: Size) -> Gap {
+  if at < @steps.size { @steps[at].gap } else if at == @steps.size { @last_gap } else { :nothing }
+}
+
+fn Pattern.has_star(self, at: Size) -> Bool { @gap(at) is not :nothing }
+
+// Whether the gap here can take any character that a name may go on with.
+pub fn Pattern.has_open_gap(self, at: Size) -> Bool {
+  @has_star(at) and not (@is_path and @gap(at) is :in_segment)
+}
+
+// Whether the next step's set has this character.
+fn Pattern.allows(self, at: Size, char: Char) -> Bool {
   at < @steps.size and @steps[at].chars.has(char)
 }
 
-// The range of positions that a character can lead to, which doesn't include its end.
-pub fn Pattern.next_positions(self, at: Size, char: Char) -> (Size, Size) {
-  (if @has_star(at) { at } else { at + 1 }, if @allows(at, char) { at + 2 } else { at + 1 })
+fn Pattern.is_separator(self, char: Char) -> Bool { @is_path and char == '/' }
+
+// Whether the gap can take this character. No segment is empty.
+pub fn Pattern.skips(self, position: Position, char: Char) -> Bool {
+  if not @is_separator(char) { return @has_star(position.at) }
+  @has_open_gap(position.at) and not position.starts_segment
+}
+
+// Whether the next step can take this character. A step after folders has to start a segment, and
+// only a literal matches a separator.
+pub fn Pattern.takes(self, position: Position, char: Char) -> Bool {
+  if not @allows(position.at, char) { return false }
+  step = @steps[position.at]
+  if @is_path and step.gap is :folders and not position.starts_segment { return false }
+  not @is_separator(char) or (step.chars is :literal(_) and not position.starts_segment)
+}
+
+// The position after a character that leads to this many steps.
+pub fn Pattern.after(self, char: Char, at: Size) -> Position {
+  Position { at, starts_segment: @is_separator(char) }
+}
+
+// The range of `at` that a character can lead to, which doesn't include its end.
+pub fn Pattern.next_range(self, position: Position, char: Char) -> (Size, Size) {
+  at = position.at
+  (
+    if @skips(position, char) { at } else { at + 1 },
+    if @takes(position, char) { at + 2 } else { at + 1 },
+  )
 }
 
 // The definition of a match, on which all of the package's claims rest.
-pub spec fn Pattern.accepts_from(self, at: Size, name: [Char]) -> Bool {
+pub spec fn Pattern.accepts_from(self, position: Position, name: [Char]) -> Bool {
   decreases name.size
 
-  if name.is_empty() { return at == @steps.size }
-  (@has_star(at) and @accepts_from(at, name[1..]))
-    or (@allows(at, name[0]) and @accepts_from(at + 1, name[1..]))
+  if name.is_empty() { return @is_end(position) }
+  (char, rest) = (name[0], name[1..])
+  (@skips(position, char) and @accepts_from(@after(char, position.at), rest))
+    or (@takes(position, char) and @accepts_from(@after(char, position.at + 1), rest))
 }
 
 // The same, for a name that's made of `char` and then `rest`.
-pub spec fn Pattern.accepts_after(self, at: Size, char: Char, rest: [Char]) -> Bool {
-  (@has_star(at) and @accepts_from(at, rest)) or (@allows(at, char) and @accepts_from(at + 1, rest))
+pub spec fn Pattern.accepts_after(self, position: Position, char: Char, rest: [Char]) -> Bool {
+  (@skips(position, char) and @accepts_from(@after(char, position.at), rest))
+    or (@takes(position, char) and @accepts_from(@after(char, position.at + 1), rest))
 }
 
-pub spec fn Pattern.accepts(self, name: [Char]) -> Bool { @accepts_from(0, name) }
+// Whether two characters lead to the same positions.
+pub spec fn Pattern.treats_alike(self, position: Position, a: Char, b: Char) -> Bool {
+  @allows(position.at, a) == @allows(position.at, b) and @is_separator(a) == @is_separator(b)
+}
 
-// Takes at most the name's length times the pattern's, since only the latest star is ever retried.
+pub spec fn Pattern.accepts(self, name: [Char]) -> Bool { @accepts_from(@start(), name) }
+
 pub fn Pattern.matches(self, name: [Char]) -> Bool {
   claim result == @accepts(name)
+
+  proof accepting_needs_a_fit(self, @start(), name)
+  @fits(name) and (not @is_path or threads.matches([self], name))
+}
+
+// Whether the name would match if slashes were ordinary, and each gap were a star.
+// Takes at most the name's length times the pattern's, since only the latest star is ever retried.
+fn Pattern.fits(self, name: [Char]) -> Bool {
+  claim result == @fits_from(0, name)
 
   if not @may_end_like(name) { return false }
   var at: Size = 0, used: Size = 0
@@ -51,8 +111,8 @@ pub fn Pattern.matches(self, name: [Char]) -> Bool {
   while used < name.size {
     invariant at <= @steps.size and at <= used <= name.size
     invariant if star is some(last) { last <= at and @has_star(last) }
-    invariant @accepts(name)
-      == (@accepts_from(at, name[used..]) or @retry_accepts(star, at, name, used))
+    invariant @fits_from(0, name)
+      == (@fits_from(at, name[used..]) or @retry_fits(star, at, name, used))
     decreases (name.size - (used - at), @steps.size - at)
 
     if @has_star(at) {
@@ -82,7 +142,7 @@ pub fn Pattern.matches(self, name: [Char]) -> Bool {
 
 // A quick test of the steps after the last star, which is where most names fail.
 fn Pattern.may_end_like(self, name: [Char]) -> Bool {
-  claim result or not @accepts(name)
+  claim result or not @fits_from(0, name)
 
   if name.size < @steps.size {
     proof needs_a_char_per_step(self, 0, name)
@@ -103,11 +163,11 @@ fn Pattern.may_end_like(self, name: [Char]) -> Bool {
 pub fn Pattern.sorts_before(self, other: Pattern) -> Bool {
   for at in 0..min(@steps.size, other.steps.size) {
     (mine, theirs) = (@steps[at], other.steps[at])
-    if mine.follows_star != theirs.follows_star { return theirs.follows_star }
+    if mine.gap != theirs.gap { return Int(mine.gap) < Int(theirs.gap) }
     if mine.chars != theirs.chars { return mine.chars.sort_key() < theirs.chars.sort_key() }
   }
 
-  (@steps.size, @ends_with_star) < (other.steps.size, other.ends_with_star)
+  (@steps.size, Int(@last_gap)) < (other.steps.size, Int(other.last_gap))
 }
 
 // Whether two patterns plainly start or end differently, as *.c and *.h do. Most pairs in a
@@ -117,18 +177,25 @@ pub fn Pattern.differs_at_an_end(self, other: Pattern) -> Bool {
     every name: List<Char> { not (@accepts(name) and other.accepts(name)) }
   }
 
+  prove every name: List<Char> {
+    if @accepts(name) and other.accepts(name) { @fits_from(0, name) and other.fits_from(0, name) }
+  } by {
+    accepting_needs_a_fit(self, @start(), name)
+    accepting_needs_a_fit(other, other.start(), name)
+  }
+
   @starts_differently(other) or @ends_differently(other)
 }
 
 fn Pattern.starts_differently(self, other: Pattern) -> Bool {
   claim if result {
-    every name: List<Char> { not (@accepts(name) and other.accepts(name)) }
+    every name: List<Char> { not (@fits_from(0, name) and other.fits_from(0, name)) }
   }
 
   for at in 0..min(@steps.size, other.steps.size) {
     if @has_star(at) or other.has_star(at) { break }
     if @steps[at].chars.plainly_avoids(other.steps[at].chars) {
-      prove every name: List<Char> { not (@accepts(name) and other.accepts(name)) } by {
+      prove every name: List<Char> { not (@fits_from(0, name) and other.fits_from(0, name)) } by {
         head_lines_up(self, 0, at, name)
         head_lines_up(other, 0, at, name)
       }
@@ -142,7 +209,7 @@ fn Pattern.starts_differently(self, other: Pattern) -> Bool {
 
 fn Pattern.ends_differently(self, other: Pattern) -> Bool {
   claim if result {
-    every name: List<Char> { not (@accepts(name) and other.accepts(name)) }
+    every name: List<Char> { not (@fits_from(0, name) and other.fits_from(0, name)) }
   }
 
   for back in 0..min(@steps.size, other.steps.size) {
@@ -152,7 +219,7 @@ fn Pattern.ends_differently(self, other: Pattern) -> Bool {
     (at, other_at) = (@steps.size - 1 - back, other.steps.size - 1 - back)
     if @has_star(at + 1) or other.has_star(other_at + 1) { break }
     if @steps[at].chars.plainly_avoids(other.steps[other_at].chars) {
-      prove every name: List<Char> { not (@accepts(name) and other.accepts(name)) } by {
+      prove every name: List<Char> { not (@fits_from(0, name) and other.fits_from(0, name)) } by {
         tail_lines_up(self, 0, at, name)
         tail_lines_up(other, 0, other_at, name)
       }

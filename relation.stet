@@ -97,7 +97,7 @@ pub fn find_example(a: Pattern, b: Pattern, excluded: [Pattern], edit budget: Bu
 fn check_subset(a: Pattern, b: Pattern, edit budget: Budget) -> Bool fails OverBudget {
   claim if succeeds { result == is_subset(a, b) }
 
-  anything = Pattern { steps: [], ends_with_star: true }
+  anything = Pattern { steps: [], last_gap: :anything }
   prove every name: List<Char> { anything.accepts(name) }
   Query { first: a, second: anything, excluded: [b] }.find_name(edit budget) is none
 }

@@ -4,8 +4,10 @@ part proofs/search
 
 import ./budget { Budget, OverBudget }
 import ./char_set { CharSet, are_alike, sample_chars }
-import ./pattern { Pattern }
+import ./pattern { Pattern, Position }
 import ./threads { Thread, any_accepts, any_accepts_after }
+
+const slash: CharSet = :literal('/')
 
 pub data Query { first: read Pattern, second: read Pattern, excluded: [Pattern] }
 
@@ -17,7 +19,7 @@ pub spec fn Query.wants(self, name: [Char]) -> Bool {
 
 // Where the patterns are after the start of a name. One way to match is enough for the first two,
 // so each way gets its own state. An excluded pattern has to fail in every way at once.
-data State { first: Size, second: Size, excluded: List<Thread> }
+data State { first: Position, second: Position, excluded: List<Thread> }
 
 data Move { char: Char, state: State }
 
@@ -25,7 +27,7 @@ data Move { char: Char, state: State }
 data Node { state: State, parent: Size, char: Char }
 
 // The nodes in the order they were found, and their indexes by the first two patterns' positions.
-type Visited { nodes: List<Node>, by_positions: Map<(Size, Size), List<Size>> }
+type Visited { nodes: List<Node>, by_positions: Map<(Position, Position), List<Size>> }
   claim every positions, indexes in @by_positions {
     every i in indexes {
       i < @nodes.size and positions == (@nodes[i].state.first, @nodes[i].state.second)
@@ -39,7 +41,12 @@ pub fn Query.find_name(self, edit budget: Budget) -> List<Char>? fails OverBudge
     every name: List<Char> { not @wants(name) }
   }
 
-  start = State { first: 0, second: 0, excluded: threads.start(@excluded) }
+  start = State {
+    first: @first.start(),
+    second: @second.start(),
+    excluded: threads.start(@excluded),
+  }
+
   var visited = Visited { nodes: [], by_positions: Map() }
   visited.add(Node { state: start, parent: 0, char: '\0' })
   var done: Size = 0
@@ -65,8 +72,8 @@ pub fn Query.find_name(self, edit budget: Budget) -> List<Char>? fails OverBudge
 fn Query.is_goal(self, state: State) -> Bool {
   claim result == @wants_from(state, [])
 
-  state.first == @first.steps.size
-    and state.second == @second.steps.size
+  @first.is_end(state.first)
+    and @second.is_end(state.second)
     and not threads.has_finished(@excluded, state.excluded)
 }
 
@@ -151,8 +158,9 @@ fn Query.next_sets(self, state: State) -> List<read CharSet> {
   }
 
   var sets = List<read CharSet>()
-  if @first.steps.get(state.first) is some(step) { sets.push(step.chars) }
-  if @second.steps.get(state.second) is some(step) { sets.push(step.chars) }
+  if @minds_slashes(state) { sets.push(slash) }
+  if @first.steps.get(state.first.at) is some(step) { sets.push(step.chars) }
+  if @second.steps.get(state.second.at) is some(step) { sets.push(step.chars) }
   for done, thread in state.excluded {
     invariant every a: Char {
       every b: Char {
@@ -162,10 +170,18 @@ fn Query.next_sets(self, state: State) -> List<read CharSet> {
       }
     }
 
-    if @excluded[thread.pattern].steps.get(thread.at) is some(step) { sets.push(step.chars) }
+    if @excluded[thread.pattern].steps.get(thread.position.at) is some(step) {
+      sets.push(step.chars)
+    }
   }
 
   sets
+}
+
+fn Query.minds_slashes(self, state: State) -> Bool {
+  @first.is_path
+    or @second.is_path
+    or state.excluded.any(thread => @excluded[thread.pattern].is_path)
 }
 
 fn Query.add_moves(self, state: State, char: Char, edit moves: List<Move>) {
@@ -177,14 +193,19 @@ fn Query.add_moves(self, state: State, char: Char, edit moves: List<Move>) {
     }
   }
 
-  (first_from, first_to) = @first.next_positions(state.first, char)
-  (second_from, second_to) = @second.next_positions(state.second, char)
+  (first_from, first_to) = @first.next_range(state.first, char)
+  (second_from, second_to) = @second.next_range(state.second, char)
   if first_from == first_to or second_from == second_to { return }
   excluded = threads.advance(@excluded, state.excluded, char)
-  for first in first_from..first_to {
-    invariant every i in first_from..first { has_moves(moves, i, second_from, second_to, excluded) }
+  for first_at in first_from..first_to {
+    invariant every i in first_from..first_at {
+      every j in second_from..second_to {
+        has_move(moves, @first.after(char, i), @second.after(char, j), excluded)
+      }
+    }
 
-    for second in second_from..second_to {
+    for second_at in second_from..second_to {
+      (first, second) = (@first.after(char, first_at), @second.after(char, second_at))
       moves.push(Move { char, state: State { first, second, excluded } })
     }
   }

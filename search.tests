@@ -1,3 +1,4 @@
+import ./pattern { Gap }
 import ./syntax
 
 fn find(first: Str, second: Str, excluded: [Str], units: Size = 100_000) -> Text? {
@@ -33,4 +34,13 @@ test "many wildcards after a star don't make the search exponential" {
 
 test "a search that runs out of budget gives no answer" {
   expect find("test_*", "*.txt", [], each(0, 20)) fails OverBudget {}
+}
+
+fn only_a_gap(gap: Gap) -> Pattern { Pattern { steps: [], last_gap: gap, is_path: true } }
+
+test "a search of paths finds a path, and tries a slash that no pattern mentions" {
+  (anything, one_segment) = (only_a_gap(:anything), only_a_gap(:in_segment))
+  var budget = Budget.new(1000)
+  query = Query { first: anything, second: anything, excluded: [one_segment] }
+  expect Text.from_chars(try query.find_name(edit budget)) == "a/a"
 }

@@ -1,6 +1,6 @@
 // Reads a pattern's text, which is written as for the shell's `case` or C's fnmatch.
 import ./char_set { CharRange, CharSet }
-import ./pattern { Pattern, Step }
+import ./pattern { Gap, Pattern, Step }
 
 // A shell would take most of these literally, and a typing mistake would then silently never match.
 pub table Mistake    | message: Str {
@@ -24,19 +24,19 @@ pub fn parse(text: Str) -> Pattern fails BadPattern {
   claim never panics
 
   var reader = Reader { chars: text.char_list() }
-  var steps = List<Step>(), follows_star = false
+  var steps = List<Step>(), gap = Gap.nothing
   while reader.peek() is not none {
     decreases reader.chars.size - reader.at
 
     if reader.skip('*') {
-      follows_star = true
+      gap = :anything
     } else {
-      steps.push(Step { follows_star, chars: reader.read_step() })
-      follows_star = false
+      steps.push(Step { gap, chars: reader.read_step() })
+      gap = :nothing
     }
   }
 
-  Pattern { steps, ends_with_star: follows_star }
+  Pattern { steps, last_gap: gap }
 }
 
 pub spec fn spells(text: Str, pattern: Pattern) -> Bool {

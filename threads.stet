@@ -2,18 +2,18 @@
 //
 // A list of threads is kept in order of pattern, and then from the latest position back. No claim
 // relies on that order, but it's what lets `advance` and `is_within` notice a redundant thread.
-import ./pattern { Pattern, star_covers_earlier }
+import ./pattern { Pattern, Position, open_gap_covers_earlier }
 
 // A position in one of a list of patterns.
-pub data Thread { pattern: Size, at: Size }
+pub data Thread { pattern: Size, position: Position }
 
 pub spec fn Thread.accepts(self, patterns: [Pattern], name: [Char]) -> Bool {
-  @pattern < patterns.size and patterns[@pattern].accepts_from(@at, name)
+  @pattern < patterns.size and patterns[@pattern].accepts_from(@position, name)
 }
 
 // Whether the thread accepts a name that's made of `char` and then `rest`.
 pub spec fn Thread.accepts_after(self, patterns: [Pattern], char: Char, rest: [Char]) -> Bool {
-  @pattern < patterns.size and patterns[@pattern].accepts_after(@at, char, rest)
+  @pattern < patterns.size and patterns[@pattern].accepts_after(@position, char, rest)
 }
 
 pub spec fn any_accepts(patterns: [Pattern], threads: [Thread], name: [Char]) -> Bool {
@@ -34,14 +34,29 @@ pub fn start(patterns: [Pattern]) -> List<Thread> {
     any_accepts(patterns, result, name) == any pattern in patterns { pattern.accepts(name) }
   }
 
-  List.filled_by(patterns.size, pattern => Thread { pattern, at: 0 })
+  List.filled_by(patterns.size, pattern => Thread { pattern, position: patterns[pattern].start() })
+}
+
+// Takes at most the name's length times the patterns'.
+pub fn matches(patterns: [Pattern], name: [Char]) -> Bool {
+  claim result == any pattern in patterns { pattern.accepts(name) }
+
+  var threads = start(patterns)
+  for used, char in name {
+    invariant any_accepts(patterns, threads, name[used..])
+      == any pattern in patterns { pattern.accepts(name) }
+
+    threads = advance(patterns, threads, char)
+  }
+
+  has_finished(patterns, threads)
 }
 
 // Whether the name that has been read so far matches one of the patterns.
 pub fn has_finished(patterns: [Pattern], threads: [Thread]) -> Bool {
   claim result == any_accepts(patterns, threads, [])
 
-  threads.any(thread => thread.at == patterns[thread.pattern].steps.size)
+  threads.any(thread => patterns[thread.pattern].is_end(thread.position))
 }
 
 // Returns the threads that are left after one more character.
@@ -52,12 +67,14 @@ pub fn advance(patterns: [Pattern], threads: [Thread], char: Char) -> List<Threa
 
   var next = List<Thread>()
   for thread in threads {
-    pattern = patterns[thread.pattern]
-    if pattern.allows(thread.at, char) {
-      add(patterns, edit next, Thread { ..thread, at: thread.at + 1 })
+    (pattern, at) = (patterns[thread.pattern], thread.position.at)
+    if pattern.takes(thread.position, char) {
+      add(patterns, edit next, Thread { ..thread, position: pattern.after(char, at + 1) })
     }
 
-    if pattern.has_star(thread.at) { add(patterns, edit next, thread) }
+    if pattern.skips(thread.position, char) {
+      add(patterns, edit next, Thread { ..thread, position: pattern.after(char, at) })
+    }
   }
 
   next
@@ -89,7 +106,7 @@ pub fn is_within(patterns: [Pattern], inner: [Thread], outer: [Thread]) -> Bool 
   true
 }
 
-// A thread that has reached a star can still do whatever an earlier one can.
+// A thread that has reached an open gap can still do whatever an earlier one can.
 fn covers(patterns: [Pattern], outer: Thread, inner: Thread) -> Bool {
   claim if result {
     every name: List<Char> {
@@ -98,11 +115,12 @@ fn covers(patterns: [Pattern], outer: Thread, inner: Thread) -> Bool {
   }
 
   proof if outer.pattern < patterns.size {
-    star_covers_earlier(patterns[outer.pattern], inner.at, outer.at)
+    open_gap_covers_earlier(patterns[outer.pattern], inner.position, outer.position.at)
   }
 
   outer == inner
     or (outer.pattern == inner.pattern
-      and inner.at < outer.at
-      and patterns[outer.pattern].has_star(outer.at))
+      and inner.position.at < outer.position.at
+      and inner.position.starts_segment == outer.position.starts_segment
+      and patterns[outer.pattern].has_open_gap(outer.position.at))
 }

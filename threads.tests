@@ -14,8 +14,8 @@ test "threads finish when one of their patterns matches" {
 
 test "reaching a star drops the pattern's earlier threads" {
   patterns = [syntax.parse("*aa*b")]
-  expect after(patterns, "a").map(thread => thread.at) == [1, 0]
-  expect after(patterns, "aaaa").map(thread => thread.at) == [2]
+  expect after(patterns, "a").map(thread => thread.position.at) == [1, 0]
+  expect after(patterns, "aaaa").map(thread => thread.position.at) == [2]
 }
 
 test "fewer or earlier threads are within more or later ones" {

@@ -15,12 +15,11 @@ spec fn Query.wants_after(self, state: State, char: Char, rest: [Char]) -> Bool 
 }
 
 spec fn Query.treats_alike(self, state: State, a: Char, b: Char) -> Bool {
-  @first.allows(state.first, a) == @first.allows(state.first, b)
-    and @second.allows(state.second, a) == @second.allows(state.second, b)
+  @first.treats_alike(state.first, a, b)
+    and @second.treats_alike(state.second, a, b)
     and every thread in state.excluded {
       thread.pattern < @excluded.size
-        and @excluded[thread.pattern].allows(thread.at, a)
-          == @excluded[thread.pattern].allows(thread.at, b)
+        and @excluded[thread.pattern].treats_alike(thread.position, a, b)
     }
 }
 
@@ -30,11 +29,9 @@ spec fn Query.is_move(self, source: State, char: Char, target: State) -> Bool {
   }
 }
 
-spec fn has_moves(moves: [Move], first: Int, low: Int, high: Int, excluded: [Thread]) -> Bool {
-  every second in low..high {
-    any move in moves {
-      move.state.first == first and move.state.second == second and move.state.excluded == excluded
-    }
+spec fn has_move(moves: [Move], first: Position, second: Position, excluded: [Thread]) -> Bool {
+  any move in moves {
+    move.state.first == first and move.state.second == second and move.state.excluded == excluded
   }
 }
 
