@@ -15,8 +15,16 @@ import ./syntax
 
 pub type BadPattern = syntax.BadPattern
 pub type Mistake = syntax.Mistake
+pub type BadPathPattern = syntax.BadPathPattern
+pub type PathMistake = syntax.PathMistake
 pub type Refusal = ranking.Refusal
 pub type Relation = relation.Relation
+
+// How a registry reads its patterns. With Paths, they know about folders and braces, and only match
+// paths.
+pub trait Syntax = syntax.Syntax
+pub type Names = syntax.Names
+pub type Paths = syntax.Paths
 
 // The work that one comparison may do, unless the caller says otherwise. Everyday patterns need a
 // few thousand units.
@@ -83,14 +91,18 @@ pub data Placement { pattern: Text, parents: List<Text> }
 type Entry<Value: Owned> { pattern: Text, value: Value }
 
 // The entries are indexed by the ranking's ids.
-pub type Registry<Value: Owned> {
+pub type Registry<Value: Owned, Style: Syntax = Names> {
   ranking: Ranking,
   entries: List<Entry<Value>>,
   ids: Map<Text, Size>,
-}
+  // The claims below read this, since the prover can't yet take one that names Style.
+  has_paths: Bool,
+} where has_paths == Style.has_paths
   // The ranking has just the patterns that the entries' texts spell.
   claim @entries.size == @ranking.size()
-  claim every id, entry in @entries { syntax.spells(entry.pattern, @ranking.pattern(id)) }
+  claim every id, entry in @entries {
+    syntax.spells(entry.pattern, @ranking.pattern(id), @has_paths)
+  }
   // Each text leads to its own entry, and no other text leads to any.
   claim every id, entry in @entries { @ids.get(entry.pattern) == id }
   claim every text, id in @ids { id < @entries.size and @entries[id].pattern == text }
@@ -106,18 +118,31 @@ pub fn compare(first: Str, second: Str, budget: Size = default_budget) -> Relati
   relation.compare(syntax.parse(first), syntax.parse(second), budget)
 }
 
+// The same for two path patterns.
+pub fn compare_paths(first: Str, second: Str, budget: Size = default_budget) -> Relation
+    fails BadPathPattern {
+  claim fails
+    == (syntax.parse_path(first) fails BadPathPattern
+      or syntax.parse_path(second) fails BadPathPattern)
+  claim if succeeds and syntax.parse_path(first) returns a and syntax.parse_path(second) returns b {
+    relation.holds(result, a, b) and (result is :undecided) == relation.is_too_hard(a, b, budget)
+  }
+
+  relation.compare(syntax.parse_path(first), syntax.parse_path(second), budget)
+}
+
 // The budget is for each comparison of two patterns.
-pub fn Registry.new(budget: Size = default_budget) -> Registry<Value> {
+pub fn Registry.new(budget: Size = default_budget) -> Registry<Value, Style> {
   claim result.entries.is_empty() and result.ranking.budget == budget
 
-  Registry { ranking: Ranking.new(budget), entries: [], ids: Map() }
+  Registry { ranking: Ranking.new(budget), entries: [], ids: Map(), has_paths: Style.has_paths }
 }
 
 // Compares the pattern with each one that's there already. A failure changes nothing.
-pub fn Registry.add(edit self, pattern: Str, take value: Value) fails BadPattern | Duplicate {
+pub fn Registry.add(edit self, pattern: Str, take value: Value) fails Style.Failure | Duplicate {
   claim if fails { identical(self, old self) }
   claim (fails Duplicate) == (old @ids).has(pattern)
-  claim fails == ((old @ids).has(pattern) or syntax.parse(pattern) fails BadPattern)
+  claim fails == ((old @ids).has(pattern) or not (Style.parse(pattern) succeeds))
   claim if succeeds {
     identical(@entries, old @entries + [Entry { pattern, value: old value }])
   }
@@ -128,7 +153,7 @@ pub fn Registry.add(edit self, pattern: Str, take value: Value) fails BadPattern
   }
 
   if @ids.has(pattern) { fail Duplicate { pattern } }
-  parsed = syntax.parse(pattern)
+  parsed = Style.parse(pattern)
   @ranking.add(parsed)
   @ids[pattern] = @entries.size
   @entries.push(Entry { pattern, value })
@@ -165,9 +190,9 @@ pub fn Registry.lookup(self, name: Str) -> Lookup<Value> {
   claim @presents(result, @ranking.choose(name.char_list()))
 
   // A name never goes to a text that doesn't match it, or past a narrower one that does.
-  claim if result is :found(winner) and syntax.parse(winner.pattern) returns chosen {
+  claim if result is :found(winner) and Style.parse(winner.pattern) returns chosen {
     chosen.accepts(name.char_list()) and every entry in @entries {
-      if syntax.parse(entry.pattern) returns other {
+      if Style.parse(entry.pattern) returns other {
         not (other.accepts(name.char_list()) and relation.is_narrower(other, chosen))
       }
     }

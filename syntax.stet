@@ -1,4 +1,6 @@
 // Reads a pattern's text, which is written as for the shell's `case` or C's fnmatch.
+part path_syntax
+
 import ./char_set { CharRange, CharSet }
 import ./pattern { Gap, Pattern, Step }
 
@@ -14,9 +16,32 @@ pub table Mistake    | message: Str {
 pub data BadPattern { pattern: Text, position: Size, mistake: Mistake }
 
 BadPattern is Shown {
-  fn text(self) -> Text {
-    "in the pattern {@pattern} at character {@position + 1}, {@mistake.message}"
-  }
+  fn text(self) -> Text { describe(@pattern, @position, @mistake.message) }
+}
+
+fn describe(pattern: Str, position: Size, message: Str) -> Text {
+  "in the pattern {pattern} at character {position + 1}, {message}"
+}
+
+// A way to read patterns. It's a type so that each way can have its own failure.
+pub trait Syntax {
+  type Failure
+  const has_paths: Bool
+  parse(text: Str) -> Pattern fails Self.Failure
+}
+
+pub data Names {}
+
+pub Names is Syntax {
+  has_paths = false
+  fn parse(text: Str) -> Pattern fails BadPattern { parse(text) }
+}
+
+pub data Paths {}
+
+pub Paths is Syntax {
+  has_paths = true
+  fn parse(text: Str) -> Pattern fails BadPathPattern { parse_path(text) }
 }
 
 pub fn parse(text: Str) -> Pattern fails BadPattern {
@@ -39,10 +64,14 @@ pub fn parse(text: Str) -> Pattern fails BadPattern {
   Pattern { steps, last_gap: gap }
 }
 
-pub spec fn spells(text: Str, pattern: Pattern) -> Bool {
+pub spec fn spells(text: Str, pattern: Pattern, has_paths: Bool) -> Bool {
   opaque
 
-  parse(text) returns parsed and parsed == pattern
+  if has_paths {
+    parse_path(text) returns parsed and parsed == pattern
+  } else {
+    parse(text) returns parsed and parsed == pattern
+  }
 }
 
 // `bracket` is where the latest search for a ] ended, so that no stretch is searched twice.

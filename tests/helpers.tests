@@ -1,4 +1,4 @@
-import narrowest { Match, Registry }
+import narrowest { Match, Paths, Registry, Syntax }
 
 // Matches only an a, but takes hundreds of units of a budget each time that it's looked at.
 pub const costly_a: Text = "[{"a".repeat(300)}]"
@@ -10,7 +10,16 @@ pub fn registry_of(patterns: [Str], budget: Size = narrowest.default_budget) -> 
   registry
 }
 
-pub fn answer(registry: Registry<Int>, name: Str) -> Text {
+pub fn path_registry_of(
+  patterns: [Str],
+  budget: Size = narrowest.default_budget,
+) -> Registry<Int, Paths> {
+  var registry = Registry<Int, Paths>.new(budget)
+  for position, pattern in patterns { registry.add(pattern, position) }
+  registry
+}
+
+pub fn answer<Style: Syntax>(registry: Registry<Int, Style>, name: Str) -> Text {
   match registry.lookup(name) {
     :unmatched => "unmatched"
     :found(winner) => "found {winner.pattern}"

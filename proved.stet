@@ -1,0 +1,13 @@
+// A generic function is proved for the types that it's called with, so these have `add` proved for
+// each syntax.
+import ./narrowest { BadPathPattern, BadPattern, Duplicate, Paths, Registry }
+
+pub fn add_name_pattern(edit registry: Registry<Int>, pattern: Str, value: Int)
+    fails BadPattern | Duplicate {
+  registry.add(pattern, value)
+}
+
+pub fn add_path_pattern(edit registry: Registry<Int, Paths>, pattern: Str, value: Int)
+    fails BadPathPattern | Duplicate {
+  registry.add(pattern, value)
+}

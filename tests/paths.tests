@@ -1,0 +1,132 @@
+import narrowest { Audit, BadPathPattern, BadPattern, BadPreference, Overlap, compare_paths }
+import ./helpers { answer, path_registry_of, registry_of }
+
+fn matches(pattern: Str, name: Str) -> Bool {
+  path_registry_of([pattern]).lookup(name) is :found(_)
+}
+
+test "folders are ranked by the paths that they match, in any order" {
+  var patterns: List<Str> = ["src/*.c", "src/**/*.c", "**/*.c", "src/**"]
+  for at in 0..3 { patterns.swap(at, each(at..4)) }
+  var registry = path_registry_of(patterns)
+  expect answer(registry, "src/a.c") == "found src/*.c"
+  expect answer(registry, "src/x/y/a.c") == "found src/**/*.c"
+  expect answer(registry, "a.c") == "found **/*.c"
+  expect answer(registry, "src/a.h") == "found src/**"
+  expect ["src", "src/", "/a.c", "src//a.c"].all(name => answer(registry, name) == "unmatched")
+
+  report = registry.audit()
+  expect report.is_clean()
+  expect report.settled is [pair] and [pair.first, pair.second].sorted() == ["**/*.c", "src/**"]
+
+  outline =
+    registry.hierarchy().map(place => "{place.pattern} in ({place.parents.sorted().join(" ")})")
+  expect outline.sorted()
+    == ["**/*.c in ()", "src/** in ()", "src/**/*.c in (**/*.c src/**)", "src/*.c in (src/**/*.c)"]
+  expect registry.prefer("src/**/*.c", over: "src/*.c") fails BadPreference {
+    reason: :circular,
+    ..,
+  }
+}
+
+test "a conflict's example is a path, and a preference settles it" {
+  var registry = path_registry_of(["packages/*/src/**", "**/*.ts"])
+  overlap = Overlap { first: "packages/*/src/**", second: "**/*.ts", example: "packages/a/src/.ts" }
+  expect registry.audit() == Audit { conflicts: [overlap] }
+  expect answer(registry, overlap.example) == "tied packages/*/src/** **/*.ts"
+
+  registry.prefer("**/*.ts", over: "packages/*/src/**")
+  expect registry.audit().is_clean()
+  expect answer(registry, "packages/ui/src/a.ts") == "found **/*.ts"
+}
+
+test "a name that isn't a path is unmatched, and dots are ordinary" {
+  expect not matches("**", each("", "/", "/a", "a/", "a//b"))
+  expect matches(each("**", "*/*", "?/??"), "./..")
+  expect not matches("a/b", each("a/./b", "./a/b", "a/x/../b"))
+}
+
+test "no wildcard but ** matches a slash" {
+  expect not matches("*.c", "src/a.c")
+  expect not matches(each("a*b", "a?b", "a[!x]b", "a[/]b", `a[\/]b`, "a[+-9]b"), "a/b")
+  expect matches("a[/x]b", "axb")
+  expect matches(each(`a\/b`, `a\/**\/b`), "a/b")
+}
+
+test "** matches whole segments, and at least one if it's last" {
+  expect matches("a/**/b", each("a/b", "a/x/b", "a/b/x/b"))
+  expect not matches("a/**/b", each("ab", "a/xb", "ax/b", "a/x/xb"))
+  expect matches("**/b", each("b", "x/y/b")) and not matches("**/b", "xb")
+  expect matches(each("a/**", "a/**/**"), each("a/x", "a/x/y"))
+  expect not matches(each("a/**", "a/**/**"), "a")
+  expect matches(each(`\**`, "[*]*"), "*a") and not matches(`\**`, "*/a")
+}
+
+test "only paths count in a comparison" {
+  expect compare_paths("src/*", "src/?*") == :equivalent("src/a")
+  expect compare_paths("src/**", "src/**/*") == :equivalent("src/a")
+  expect compare_paths("a[!x]b", "a/b") == :disjoint
+  expect compare_paths("a[/]b", "**") == :disjoint
+  expect compare_paths("src/*.c", "src/**/*.c") == :narrower
+}
+
+test "only paths count in a tie" {
+  // As names, the first two would tie on a//b.
+  registry = path_registry_of(["a/*/*", "*/*/b", "a/?*/b"])
+  expect registry.audit().is_clean()
+}
+
+test "a path pattern that could never match, or has stray stars, is refused and changes nothing" {
+  var registry = path_registry_of(["*.c"])
+  (text, expected, at) = each(
+    ("**.c", narrowest.PathMistake.misplaced_stars, 0),
+    ("a/***", :misplaced_stars, 2),
+    ("a**/b", :misplaced_stars, 1),
+    ("/src/*", :empty_segment, 0),
+    ("build/", :empty_segment, 5),
+    (`a/\/b`, :empty_segment, 2),
+    ("**/", :empty_segment, 2),
+    ("", :empty_segment, 0),
+    ("a/[b", :unclosed_set, 2),
+    ("[z-a]", :backward_range, 1),
+    ("[[:digit:]]", :named_class, 1),
+    (`a\`, :trailing_backslash, 1),
+  )
+  expect registry.add(text, 1) fails BadPathPattern { pattern, position, mistake }
+    and (pattern, position, mistake) == (text, at, expected)
+  expect compare_paths("*", text) fails BadPathPattern { .. }
+  expect registry.hierarchy().map(place => place.pattern) == ["*.c"]
+}
+
+test "a refusal says what's wrong" {
+  _ = compare_paths("build/", "*") catch e {
+    expect "{e}"
+      == "in the pattern build/ at character 6, there's an empty segment here, which no path has"
+    return
+  }
+
+  expect false
+}
+
+test "without the option, slashes, double stars and braces are as they were" {
+  expect answer(registry_of(["*.c"]), "src/a.c") == "found *.c"
+  expect answer(registry_of(["**.c"]), "a.c") == "found **.c"
+  images = registry_of([`*.{jpg,png}`])
+  expect images.lookup(`a.{jpg,png}`) is :found(_) and images.lookup("a.png") is :unmatched
+  expect narrowest.compare("src/*.c", "src/**/*.c") == :wider
+}
+
+test "without the option, a match on the four mistakes still compiles" {
+  var registry = registry_of([])
+  registry.add("[", 0) catch e {
+    expect match e {
+      BadPattern { mistake: :unclosed_set, .. } => true
+      BadPattern { mistake: :backward_range | :named_class | :trailing_backslash, .. } => false
+      narrowest.Duplicate(_) => false
+    }
+
+    return
+  }
+
+  expect false
+}
