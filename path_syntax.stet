@@ -37,7 +37,7 @@ pub fn parse_path(text: Str) -> Pattern fails BadPathPattern {
     fail BadPathPattern { pattern, position, mistake: path_mistake(mistake) }
   }
 
-  read_segments(text, tokens)
+  Pattern { spellings: [read_segments(text, tokens)] }
 }
 
 fn read_tokens(text: Str) -> List<Token> fails BadPattern {
@@ -53,7 +53,7 @@ fn read_tokens(text: Str) -> List<Token> fails BadPattern {
   tokens
 }
 
-fn read_segments(text: Str, tokens: [Token]) -> Pattern fails BadPathPattern {
+fn read_segments(text: Str, tokens: [Token]) -> Spelling fails BadPathPattern {
   var steps = List<Step>(), gap = Gap.nothing, start: Size = 0
   for end in 0..=tokens.size {
     is_last = end == tokens.size
@@ -86,5 +86,5 @@ fn read_segments(text: Str, tokens: [Token]) -> Pattern fails BadPathPattern {
     }
   }
 
-  Pattern { steps, last_gap: gap, is_path: true }
+  Spelling { steps, last_gap: gap, is_path: true }
 }

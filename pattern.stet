@@ -1,232 +1,24 @@
-// What a pattern means, and how a name is matched against one.
-part proofs/pattern
+// A pattern matches whatever any of its spellings does. Only braces give it more than one.
+import ./spelling { Spelling }
 
-import ./char_set { CharSet }
-import ./threads
+pub data Pattern { spellings: List<Spelling> }
 
-// What may come between two steps. A star in a name's pattern is :anything. In a path's, `*` is
-// :in_segment, `**/` is :folders, and `**/*` or a last `**` is :anything.
-pub type Gap = nothing | in_segment | folders | anything
-
-// A step matches one character, which may have a gap before it.
-pub data Step { gap: Gap, chars: CharSet }
-
-pub data Pattern { steps: List<Step>, last_gap: Gap, is_path: Bool = false }
-
-// `at` is the number of steps that have been matched. Folding each gap into a position means that
-// every move reads exactly one character. Only a path has segments to start.
-pub data Position { at: Size, starts_segment: Bool }
-
-pub fn Pattern.start(self) -> Position { Position { at: 0, starts_segment: @is_path } }
-
-pub fn Pattern.is_end(self, position: Position) -> Bool {
-  position.at == @steps.size and not position.starts_segment
+pub spec fn Pattern.accepts(self, name: [Char]) -> Bool {
+  any spelling in @spellings { spelling.accepts(name) }
 }
-
-fn Pattern.gap(self, at: Size) -> Gap {
-  if at < @steps.size { @steps[at].gap } else if at == @steps.size { @last_gap } else { :nothing }
-}
-
-fn Pattern.has_star(self, at: Size) -> Bool { @gap(at) is not :nothing }
-
-// Whether the gap here can take any character that a name may go on with.
-pub fn Pattern.has_open_gap(self, at: Size) -> Bool {
-  @has_star(at) and not (@is_path and @gap(at) is :in_segment)
-}
-
-// Whether the next step's set has this character.
-fn Pattern.allows(self, at: Size, char: Char) -> Bool {
-  at < @steps.size and @steps[at].chars.has(char)
-}
-
-fn Pattern.is_separator(self, char: Char) -> Bool { @is_path and char == '/' }
-
-// Whether the gap can take this character. No segment is empty.
-pub fn Pattern.skips(self, position: Position, char: Char) -> Bool {
-  if not @is_separator(char) { return @has_star(position.at) }
-  @has_open_gap(position.at) and not position.starts_segment
-}
-
-// Whether the next step can take this character. A step after folders has to start a segment, and
-// only a literal matches a separator.
-pub fn Pattern.takes(self, position: Position, char: Char) -> Bool {
-  if not @allows(position.at, char) { return false }
-  step = @steps[position.at]
-  if @is_path and step.gap is :folders and not position.starts_segment { return false }
-  not @is_separator(char) or (step.chars is :literal(_) and not position.starts_segment)
-}
-
-// The position after a character that leads to this many steps.
-pub fn Pattern.after(self, char: Char, at: Size) -> Position {
-  Position { at, starts_segment: @is_separator(char) }
-}
-
-// The range of `at` that a character can lead to, which doesn't include its end.
-pub fn Pattern.next_range(self, position: Position, char: Char) -> (Size, Size) {
-  at = position.at
-  (
-    if @skips(position, char) { at } else { at + 1 },
-    if @takes(position, char) { at + 2 } else { at + 1 },
-  )
-}
-
-// The definition of a match, on which all of the package's claims rest.
-pub spec fn Pattern.accepts_from(self, position: Position, name: [Char]) -> Bool {
-  decreases name.size
-
-  if name.is_empty() { return @is_end(position) }
-  (char, rest) = (name[0], name[1..])
-  (@skips(position, char) and @accepts_from(@after(char, position.at), rest))
-    or (@takes(position, char) and @accepts_from(@after(char, position.at + 1), rest))
-}
-
-// The same, for a name that's made of `char` and then `rest`.
-pub spec fn Pattern.accepts_after(self, position: Position, char: Char, rest: [Char]) -> Bool {
-  (@skips(position, char) and @accepts_from(@after(char, position.at), rest))
-    or (@takes(position, char) and @accepts_from(@after(char, position.at + 1), rest))
-}
-
-// Whether two characters lead to the same positions.
-pub spec fn Pattern.treats_alike(self, position: Position, a: Char, b: Char) -> Bool {
-  @allows(position.at, a) == @allows(position.at, b) and @is_separator(a) == @is_separator(b)
-}
-
-pub spec fn Pattern.accepts(self, name: [Char]) -> Bool { @accepts_from(@start(), name) }
 
 pub fn Pattern.matches(self, name: [Char]) -> Bool {
   claim result == @accepts(name)
 
-  proof accepting_needs_a_fit(self, @start(), name)
-  @fits(name) and (not @is_path or threads.matches([self], name))
-}
-
-// Whether the name would match if slashes were ordinary, and each gap were a star.
-// Takes at most the name's length times the pattern's, since only the latest star is ever retried.
-fn Pattern.fits(self, name: [Char]) -> Bool {
-  claim result == @fits_from(0, name)
-
-  if not @may_end_like(name) { return false }
-  var at: Size = 0, used: Size = 0
-  var star: Size? = none
-  while used < name.size {
-    invariant at <= @steps.size and at <= used <= name.size
-    invariant if star is some(last) { last <= at and @has_star(last) }
-    invariant @fits_from(0, name)
-      == (@fits_from(at, name[used..]) or @retry_fits(star, at, name, used))
-    decreases (name.size - (used - at), @steps.size - at)
-
-    if @has_star(at) {
-      proof if star is some(last) and used - (at - last) < name.size {
-        star_catches_up(self, last, at, name[used - (at - last) + 1..])
-      }
-
-      star = at
-    }
-
-    if @allows(at, name[used]) {
-      at += 1
-      used += 1
-    } else {
-      last = star else return false
-      used = used - (at - last) + 1
-      at = last
-    }
-  }
-
-  proof if star is some(last) and used - (at - last) < name.size {
-    needs_a_char_per_step(self, last, name[used - (at - last) + 1..])
-  }
-
-  at == @steps.size
-}
-
-// A quick test of the steps after the last star, which is where most names fail.
-fn Pattern.may_end_like(self, name: [Char]) -> Bool {
-  claim result or not @fits_from(0, name)
-
-  if name.size < @steps.size {
-    proof needs_a_char_per_step(self, 0, name)
-    return false
-  }
-
-  for back in 0..@steps.size {
-    at = @steps.size - 1 - back
-    if @has_star(at + 1) { break }
-    proof tail_lines_up(self, 0, at, name)
-    if not @allows(at, name[name.size - 1 - back]) { return false }
-  }
-
-  true
+  @spellings.any(spelling => spelling.matches(name))
 }
 
 // An arbitrary order, in which one of any two different patterns comes first.
 pub fn Pattern.sorts_before(self, other: Pattern) -> Bool {
-  for at in 0..min(@steps.size, other.steps.size) {
-    (mine, theirs) = (@steps[at], other.steps[at])
-    if mine.gap != theirs.gap { return Int(mine.gap) < Int(theirs.gap) }
-    if mine.chars != theirs.chars { return mine.chars.sort_key() < theirs.chars.sort_key() }
+  for at in 0..min(@spellings.size, other.spellings.size) {
+    (mine, theirs) = (@spellings[at], other.spellings[at])
+    if mine != theirs { return mine.sorts_before(theirs) }
   }
 
-  (@steps.size, Int(@last_gap)) < (other.steps.size, Int(other.last_gap))
-}
-
-// Whether two patterns plainly start or end differently, as *.c and *.h do. Most pairs in a
-// registry do, and this is far quicker than a search.
-pub fn Pattern.differs_at_an_end(self, other: Pattern) -> Bool {
-  claim if result {
-    every name: List<Char> { not (@accepts(name) and other.accepts(name)) }
-  }
-
-  prove every name: List<Char> {
-    if @accepts(name) and other.accepts(name) { @fits_from(0, name) and other.fits_from(0, name) }
-  } by {
-    accepting_needs_a_fit(self, @start(), name)
-    accepting_needs_a_fit(other, other.start(), name)
-  }
-
-  @starts_differently(other) or @ends_differently(other)
-}
-
-fn Pattern.starts_differently(self, other: Pattern) -> Bool {
-  claim if result {
-    every name: List<Char> { not (@fits_from(0, name) and other.fits_from(0, name)) }
-  }
-
-  for at in 0..min(@steps.size, other.steps.size) {
-    if @has_star(at) or other.has_star(at) { break }
-    if @steps[at].chars.plainly_avoids(other.steps[at].chars) {
-      prove every name: List<Char> { not (@fits_from(0, name) and other.fits_from(0, name)) } by {
-        head_lines_up(self, 0, at, name)
-        head_lines_up(other, 0, at, name)
-      }
-
-      return true
-    }
-  }
-
-  false
-}
-
-fn Pattern.ends_differently(self, other: Pattern) -> Bool {
-  claim if result {
-    every name: List<Char> { not (@fits_from(0, name) and other.fits_from(0, name)) }
-  }
-
-  for back in 0..min(@steps.size, other.steps.size) {
-    invariant @is_starless(@steps.size - back + 1, @steps.size + 1)
-    invariant other.is_starless(other.steps.size - back + 1, other.steps.size + 1)
-
-    (at, other_at) = (@steps.size - 1 - back, other.steps.size - 1 - back)
-    if @has_star(at + 1) or other.has_star(other_at + 1) { break }
-    if @steps[at].chars.plainly_avoids(other.steps[other_at].chars) {
-      prove every name: List<Char> { not (@fits_from(0, name) and other.fits_from(0, name)) } by {
-        tail_lines_up(self, 0, at, name)
-        tail_lines_up(other, 0, other_at, name)
-      }
-
-      return true
-    }
-  }
-
-  false
+  @spellings.size < other.spellings.size
 }

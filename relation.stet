@@ -2,6 +2,7 @@
 import ./budget { Budget, OverBudget }
 import ./pattern { Pattern }
 import ./search { Query }
+import ./spelling { Spelling }
 
 // How one pattern stands to another. Each Text is an example name that matches both.
 pub type Relation = narrower | wider | equivalent(Text) | overlapping(Text) | disjoint | undecided
@@ -63,7 +64,9 @@ pub spec fn is_too_hard(a: Pattern, b: Pattern, units: Size) -> Bool {
 fn decide(a: Pattern, b: Pattern, edit budget: Budget) -> Relation fails OverBudget {
   claim if succeeds { holds(result, a, b) and result is not :undecided }
 
-  if a.differs_at_an_end(b) { return :disjoint }
+  if a.spellings is [first] and b.spellings is [second] and first.differs_at_an_end(second) {
+    return :disjoint
+  }
 
   // A search's cost depends on which pattern it takes first, so that mustn't be up to the caller.
   common = if a.sorts_before(b) {
@@ -81,25 +84,68 @@ fn decide(a: Pattern, b: Pattern, edit budget: Budget) -> Relation fails OverBud
   }
 }
 
-// Returns a name that both patterns match, and that none of the excluded ones does.
-pub fn find_example(a: Pattern, b: Pattern, excluded: [Pattern], edit budget: Budget) -> Text?
-    fails OverBudget {
-  spec query = Query { first: a, second: b, excluded }
+pub spec fn is_wanted(a: Pattern, b: Pattern, excluded: [Spelling], name: [Char]) -> Bool {
+  a.accepts(name) and b.accepts(name) and not (any spelling in excluded { spelling.accepts(name) })
+}
 
-  claim if succeeds and result is some(name) { query.wants(name.chars.remaining()) }
+// Returns a name that both patterns match, and that none of the excluded spellings does.
+pub fn find_example(a: Pattern, b: Pattern, excluded: [Spelling], edit budget: Budget) -> Text?
+    fails OverBudget {
+  claim if succeeds and result is some(name) { is_wanted(a, b, excluded, name.chars.remaining()) }
   claim if succeeds and result is none {
-    every name: List<Char> { not query.wants(name) }
+    every name: List<Char> { not is_wanted(a, b, excluded, name) }
   }
 
-  text_of(try Query { first: a, second: b, excluded }.find_name(edit budget))
+  // One spelling is enough for each of the two, but the excluded ones are searched all together.
+  for first in a.spellings {
+    for second in b.spellings {
+      if find_name(Query { first, second, excluded }, edit budget) is some(name) {
+        return text_of(name)
+      }
+    }
+  }
+
+  none
 }
 
 fn check_subset(a: Pattern, b: Pattern, edit budget: Budget) -> Bool fails OverBudget {
   claim if succeeds { result == is_subset(a, b) }
 
-  anything = Pattern { steps: [], last_gap: :anything }
+  anything = Pattern { spellings: [Spelling { steps: [], last_gap: :anything }] }
   prove every name: List<Char> { anything.accepts(name) }
-  Query { first: a, second: anything, excluded: [b] }.find_name(edit budget) is none
+  find_example(a, anything, b.spellings, edit budget) is none
+}
+
+// Most spellings plainly have no name in common, and a search is far cheaper without those.
+fn find_name(query: Query, edit budget: Budget) -> List<Char>? fails OverBudget {
+  claim if succeeds and result is some(name) { query.wants(name) }
+  claim if succeeds and result is none {
+    every name: List<Char> { not query.wants(name) }
+  }
+
+  // Name patterns have one spelling each, and only get here if they don't plainly differ.
+  if not query.first.is_path { return query.find_name(edit budget) }
+  if plainly_differ(query.first, query.second, edit budget) { return none }
+  var excluded = List<Spelling>()
+  for spelling in query.excluded {
+    if plainly_differ(query.first, spelling, edit budget) { continue }
+    if not plainly_differ(query.second, spelling, edit budget) { excluded.push(spelling) }
+  }
+
+  Query { ..query, excluded }.find_name(edit budget)
+}
+
+// A test here takes a small part of the time that one does in a search.
+const quick_tests_per_unit = 16
+
+// This has to be paid for, since two patterns can have a million pairs of spellings.
+fn plainly_differ(a: Spelling, b: Spelling, edit budget: Budget) -> Bool fails OverBudget {
+  claim if succeeds and result {
+    every name: List<Char> { not (a.accepts(name) and b.accepts(name)) }
+  }
+
+  budget.spend(1 + (a.weight() + b.weight()) / quick_tests_per_unit)
+  a.differs_at_an_end(b)
 }
 
 fn text_of(chars: [Char]) -> Text {

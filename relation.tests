@@ -110,3 +110,20 @@ test "a comparison costs the same, and has the same example, either way round" {
     for b in patterns[..at] { expect_same_both_ways(a, b) }
   }
 }
+
+fn union_of(texts: [Str]) -> Pattern {
+  Pattern { spellings: texts.flat_map(text => syntax.parse_path(text).spellings) }
+}
+
+test "spellings can contain together what none does alone" {
+  inner = union_of(["a?"])
+  expect compare(inner, union_of(["a[a-m]", "a[!a-m]", "b"]), 100_000) == :narrower
+  expect compare(inner, union_of(["a[a-m]", "b"]), 100_000) == :overlapping("aa")
+  expect compare(union_of(["**"]), union_of(["*", "*/**"]), 100_000) == :equivalent("a")
+}
+
+test "one budget covers all of the spellings, even those that plainly differ" {
+  (few, many) = (union_of(["a", "b"]), union_of(List.filled(500, "c"[..])))
+  expect compare(few, many, 1000) == :disjoint
+  expect compare(few, many, 999) == :undecided
+}

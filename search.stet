@@ -1,24 +1,24 @@
-// Searches all possible names for one that two patterns match and some others don't. Containment,
+// Searches all possible names for one that two spellings match and some others don't. Containment,
 // overlap and ties are each a question of that form.
 part proofs/search
 
 import ./budget { Budget, OverBudget }
 import ./char_set { CharSet, are_alike, sample_chars }
-import ./pattern { Pattern, Position }
+import ./spelling { Spelling, Position }
 import ./threads { Thread, any_accepts, any_accepts_after }
 
 const slash: CharSet = :literal('/')
 
-pub data Query { first: read Pattern, second: read Pattern, excluded: [Pattern] }
+pub data Query { first: read Spelling, second: read Spelling, excluded: [Spelling] }
 
 pub spec fn Query.wants(self, name: [Char]) -> Bool {
   @first.accepts(name)
     and @second.accepts(name)
-    and not (any pattern in @excluded { pattern.accepts(name) })
+    and not (any spelling in @excluded { spelling.accepts(name) })
 }
 
-// Where the patterns are after the start of a name. One way to match is enough for the first two,
-// so each way gets its own state. An excluded pattern has to fail in every way at once.
+// Where the spellings are after the start of a name. One way to match is enough for the first two,
+// so each way gets its own state. An excluded spelling has to fail in every way at once.
 data State { first: Position, second: Position, excluded: List<Thread> }
 
 data Move { char: Char, state: State }
@@ -26,7 +26,7 @@ data Move { char: Char, state: State }
 // The first node is the start, and has no real parent or character.
 data Node { state: State, parent: Size, char: Char }
 
-// The nodes in the order they were found, and their indexes by the first two patterns' positions.
+// The nodes in the order they were found, and their indexes by the first two spellings' positions.
 type Visited { nodes: List<Node>, by_positions: Map<(Position, Position), List<Size>> }
   claim every positions, indexes in @by_positions {
     every i in indexes {
@@ -170,7 +170,7 @@ fn Query.next_sets(self, state: State) -> List<read CharSet> {
       }
     }
 
-    if @excluded[thread.pattern].steps.get(thread.position.at) is some(step) {
+    if @excluded[thread.spelling].steps.get(thread.position.at) is some(step) {
       sets.push(step.chars)
     }
   }
@@ -181,7 +181,7 @@ fn Query.next_sets(self, state: State) -> List<read CharSet> {
 fn Query.minds_slashes(self, state: State) -> Bool {
   @first.is_path
     or @second.is_path
-    or state.excluded.any(thread => @excluded[thread.pattern].is_path)
+    or state.excluded.any(thread => @excluded[thread.spelling].is_path)
 }
 
 fn Query.add_moves(self, state: State, char: Char, edit moves: List<Move>) {

@@ -1,11 +1,11 @@
-import ./pattern { Gap }
+import ./spelling { Gap }
 import ./syntax
 
 fn find(first: Str, second: Str, excluded: [Str], units: Size = 100_000) -> Text? {
-  patterns = excluded.map(text => syntax.parse(text))
-  (a, b) = (syntax.parse(first), syntax.parse(second))
+  spellings = excluded.map(text => syntax.parse(text).spellings[0])
+  (a, b) = (syntax.parse(first).spellings[0], syntax.parse(second).spellings[0])
   var budget = Budget.new(units)
-  query = Query { first: a, second: b, excluded: patterns }
+  query = Query { first: a, second: b, excluded: spellings }
   Text.from_chars(try query.find_name(edit budget))
 }
 
@@ -16,13 +16,13 @@ test "the name that's found is short and readable" {
   expect find("*", "*", []) == ""
 }
 
-test "the name avoids every excluded pattern" {
+test "the name avoids every excluded spelling" {
   expect find("ab*", "*bc", ["abc"]) == "abbc"
   expect find("?", "*", ["[a-m]", "[n-y]"]) == "z"
   expect find("?", "*", ["[!😀]"]) == "😀"
 }
 
-test "several patterns can exclude together what none does alone" {
+test "several spellings can exclude together what none does alone" {
   expect find("a?*", "*", ["a[!b]*", "ab", "ab?*"]) is none
   expect find("a?*", "*", ["a[!b]*", "ab?*"]) == "ab"
 }
@@ -36,9 +36,9 @@ test "a search that runs out of budget gives no answer" {
   expect find("test_*", "*.txt", [], each(0, 20)) fails OverBudget {}
 }
 
-fn only_a_gap(gap: Gap) -> Pattern { Pattern { steps: [], last_gap: gap, is_path: true } }
+fn only_a_gap(gap: Gap) -> Spelling { Spelling { steps: [], last_gap: gap, is_path: true } }
 
-test "a search of paths finds a path, and tries a slash that no pattern mentions" {
+test "a search of paths finds a path, and tries a slash that no spelling mentions" {
   (anything, one_segment) = (only_a_gap(:anything), only_a_gap(:in_segment))
   var budget = Budget.new(1000)
   query = Query { first: anything, second: anything, excluded: [one_segment] }

@@ -2,7 +2,8 @@
 part path_syntax
 
 import ./char_set { CharRange, CharSet }
-import ./pattern { Gap, Pattern, Step }
+import ./pattern { Pattern }
+import ./spelling { Gap, Spelling, Step }
 
 // A shell would take most of these literally, and a typing mistake would then silently never match.
 pub table Mistake    | message: Str {
@@ -61,7 +62,7 @@ pub fn parse(text: Str) -> Pattern fails BadPattern {
     }
   }
 
-  Pattern { steps, last_gap: gap }
+  Pattern { spellings: [Spelling { steps, last_gap: gap }] }
 }
 
 pub spec fn spells(text: Str, pattern: Pattern, has_paths: Bool) -> Bool {

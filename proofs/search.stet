@@ -18,8 +18,8 @@ spec fn Query.treats_alike(self, state: State, a: Char, b: Char) -> Bool {
   @first.treats_alike(state.first, a, b)
     and @second.treats_alike(state.second, a, b)
     and every thread in state.excluded {
-      thread.pattern < @excluded.size
-        and @excluded[thread.pattern].treats_alike(thread.position, a, b)
+      thread.spelling < @excluded.size
+        and @excluded[thread.spelling].treats_alike(thread.position, a, b)
     }
 }
 
