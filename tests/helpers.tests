@@ -29,3 +29,7 @@ pub fn answer<Style: Syntax>(registry: Registry<Int, Style>, name: Str) -> Text 
 }
 
 fn listed(matches: [Match<Int>]) -> Text { matches.map(one => one.pattern).join(" ") }
+
+pub fn matches_path(pattern: Str, name: Str) -> Bool {
+  path_registry_of([pattern]).lookup(name) is :found(_)
+}

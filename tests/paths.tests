@@ -1,9 +1,5 @@
 import narrowest { Audit, BadPathPattern, BadPattern, BadPreference, Overlap, compare_paths }
-import ./helpers { answer, path_registry_of, registry_of }
-
-fn matches(pattern: Str, name: Str) -> Bool {
-  path_registry_of([pattern]).lookup(name) is :found(_)
-}
+import ./helpers { answer, matches_path, path_registry_of, registry_of }
 
 test "folders are ranked by the paths that they match, in any order" {
   var patterns: List<Str> = ["src/*.c", "src/**/*.c", "**/*.c", "src/**"]
@@ -41,25 +37,25 @@ test "a conflict's example is a path, and a preference settles it" {
 }
 
 test "a name that isn't a path is unmatched, and dots are ordinary" {
-  expect not matches("**", each("", "/", "/a", "a/", "a//b"))
-  expect matches(each("**", "*/*", "?/??"), "./..")
-  expect not matches("a/b", each("a/./b", "./a/b", "a/x/../b"))
+  expect not matches_path("**", each("", "/", "/a", "a/", "a//b"))
+  expect matches_path(each("**", "*/*", "?/??"), "./..")
+  expect not matches_path("a/b", each("a/./b", "./a/b", "a/x/../b"))
 }
 
 test "no wildcard but ** matches a slash" {
-  expect not matches("*.c", "src/a.c")
-  expect not matches(each("a*b", "a?b", "a[!x]b", "a[/]b", `a[\/]b`, "a[+-9]b"), "a/b")
-  expect matches("a[/x]b", "axb")
-  expect matches(each(`a\/b`, `a\/**\/b`), "a/b")
+  expect not matches_path("*.c", "src/a.c")
+  expect not matches_path(each("a*b", "a?b", "a[!x]b", "a[/]b", `a[\/]b`, "a[+-9]b"), "a/b")
+  expect matches_path("a[/x]b", "axb")
+  expect matches_path(each(`a\/b`, `a\/**\/b`), "a/b")
 }
 
 test "** matches whole segments, and at least one if it's last" {
-  expect matches("a/**/b", each("a/b", "a/x/b", "a/b/x/b"))
-  expect not matches("a/**/b", each("ab", "a/xb", "ax/b", "a/x/xb"))
-  expect matches("**/b", each("b", "x/y/b")) and not matches("**/b", "xb")
-  expect matches(each("a/**", "a/**/**"), each("a/x", "a/x/y"))
-  expect not matches(each("a/**", "a/**/**"), "a")
-  expect matches(each(`\**`, "[*]*"), "*a") and not matches(`\**`, "*/a")
+  expect matches_path("a/**/b", each("a/b", "a/x/b", "a/b/x/b"))
+  expect not matches_path("a/**/b", each("ab", "a/xb", "ax/b", "a/x/xb"))
+  expect matches_path("**/b", each("b", "x/y/b")) and not matches_path("**/b", "xb")
+  expect matches_path(each("a/**", "a/**/**"), each("a/x", "a/x/y"))
+  expect not matches_path(each("a/**", "a/**/**"), "a")
+  expect matches_path(each(`\**`, "[*]*"), "*a") and not matches_path(`\**`, "*/a")
 }
 
 test "only paths count in a comparison" {
