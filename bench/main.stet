@@ -1,5 +1,5 @@
 // Times the package on large registries, long inputs and a comparison that can't be decided.
-import narrowest { Registry }
+import narrowest { Names, Paths, Registry, Syntax }
 
 fn timed<E>(label: Str, work: fn() -> Text fails E) fails E {
   start = Clock.monotonic()
@@ -19,8 +19,25 @@ fn editor_pattern(n: Int) -> Text {
   }
 }
 
-fn time_registry(title: Str, patterns: [Text], names: [Text]) {
-  var registry = Registry<Int>.new()
+// A build tool's rules for kinds of file cut across its rules for folders.
+fn build_pattern(n: Int) -> Text {
+  (kind, folder) = (n / 10, "packages/module{n / 10}")
+  match n % 10 {
+    0 => "**/*.ext{kind}"
+    1 => "**/*.\{ext{kind},ext{kind + 1},ext{kind}x}"
+    2 => "{folder}/**"
+    3 => "{folder}/src/**/*.\{js,jsx,ts,tsx}"
+    4 => "{folder}/\{src,lib,test}/**/*.\{test,spec}.\{js,jsx,ts,tsx}"
+    5 => "{folder}/package.json"
+    6 => "**/generated{kind}/**"
+    7 => "packages/*/src/**/*.ext{kind}"
+    8 => "**/tool{kind}.config.\{js,ts,json}"
+    else => "\{docs,examples}/topic{kind}/*.md"
+  }
+}
+
+fn time_registry<Style: Syntax>(title: Str, patterns: [Text], names: [Text]) {
+  var registry = Registry<Int, Style>.new()
   timed("add {patterns.size} {title}", () => {
     for n, pattern in patterns { registry.add(pattern, n) }
     ""
@@ -56,13 +73,50 @@ fn time_comparison(label: Str, first: Str, second: Str) {
   timed(label, () => "{narrowest.compare(first, second)}".first_bytes(20))
 }
 
+fn time_path_comparison(label: Str, first: Str, second: Str) {
+  timed(label, () => "{narrowest.compare_paths(first, second)}".first_bytes(20))
+}
+
+fn time_paths() {
+  paths = List.filled_by(10_000, n => "packages/module{n % 70}/src/views/list.ext{n % 60}")
+  time_registry<Paths>(
+    "patterns of a build tool",
+    List.filled_by(500, n => build_pattern(n)),
+    paths,
+  )
+  time_registry<Paths>(
+    "folders that all overlap",
+    List.filled_by(500, n => "**/folder{n}/**"),
+    paths,
+  )
+  time_registry<Paths>(
+    "patterns and a long path",
+    ["**/a/a/a/b", "**/a/**/*b", "**"],
+    ["a/".repeat(5_000_000) + "b"],
+  )
+
+  digits = `{0,1,2,3,4,5,6,7,8,9}`.repeat(3)
+  time_path_comparison("compare 1000 spellings with a star", digits, "*")
+  time_path_comparison("compare 1000 spellings with as many", "**/*{digits}*", "**/{digits}/**")
+  long = "x".repeat(10_000)
+  time_path_comparison(
+    "compare 1000 long spellings with as many",
+    "{long}{digits}a",
+    "{long}{digits}b",
+  )
+}
+
 fn main() {
   names = List.filled_by(10_000, n => "kind{n % 7 * 100}_report.ext{n % 1000}")
-  time_registry("patterns of an editor", List.filled_by(1000, n => editor_pattern(n)), names)
-  time_registry("patterns of an editor", List.filled_by(5000, n => editor_pattern(n)), names)
-  time_registry("patterns that all overlap", List.filled_by(300, n => "*part{n}_*"), names)
-  time_registry("patterns that all nest", List.filled_by(100, n => "?".repeat(n) + "*"), names)
-  time_registry(
+  time_registry<Names>("patterns of an editor", List.filled_by(1000, n => editor_pattern(n)), names)
+  time_registry<Names>("patterns of an editor", List.filled_by(5000, n => editor_pattern(n)), names)
+  time_registry<Names>("patterns that all overlap", List.filled_by(300, n => "*part{n}_*"), names)
+  time_registry<Names>(
+    "patterns that all nest",
+    List.filled_by(100, n => "?".repeat(n) + "*"),
+    names,
+  )
+  time_registry<Names>(
     "patterns and a long name",
     ["*aaaaaaaaab", "*a*a*a*b", "*"],
     ["a".repeat(10_000_000)],
@@ -82,4 +136,6 @@ fn main() {
     List.filled_by(1000, n => Char.of(u32(0x4e00 + 2 * n)) else panic("CJK has no gaps"))
   )
   time_comparison("compare a set of 1000 characters", "[{set}]*.txt", "*.txt")
+
+  time_paths()
 }
