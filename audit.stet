@@ -231,6 +231,6 @@ fn find_free_name(
   if rivals.is_empty() { return example }
   chars = example.char_list()
   if not rivals.any(id => ranking.pattern(id).matches(chars)) { return example }
-  excluded = rivals.flat_map(id => ranking.pattern(id).spellings)
+  excluded = rivals.flat_map(id => copy ranking.pattern(id).spellings())
   relation.find_example(ranking.pattern(first), ranking.pattern(second), excluded, edit budget)
 }

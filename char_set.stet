@@ -54,7 +54,9 @@ pub fn sample_chars(sets: [read CharSet]) -> List<Char> {
   }
 
   // Only the first is needed. The others let a wide range be shown by a readable character.
-  var samples: List<Char> = ['\0', '!', '0', 'A', 'a', 'À']
+  var samples = List<Char>()
+  samples.reserve(6 + 2 * sets.size)
+  samples.extend(['\0', '!', '0', 'A', 'a', 'À'])
   for set in sets { add_edges(edit samples, set) }
 
   proof edges_stand_for_all(sets, samples)

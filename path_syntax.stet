@@ -47,7 +47,7 @@ pub fn parse_path(text: Str) -> Pattern fails BadPathPattern {
   // Too many spellings are refused before any is written out, however long they'd be.
   _ = expand_braces(text, tokens, only_counts: true)
   spellings = expand_braces(text, tokens, only_counts: false)
-  Pattern { spellings: spellings.map(chosen => read_segments(text, chosen)) }
+  :several(spellings.map(chosen => read_segments(text, chosen)))
 }
 
 fn read_tokens(text: Str) -> List<Token> fails BadPattern {

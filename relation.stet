@@ -64,7 +64,7 @@ pub spec fn is_too_hard(a: Pattern, b: Pattern, units: Size) -> Bool {
 fn decide(a: Pattern, b: Pattern, edit budget: Budget) -> Relation fails OverBudget {
   claim if succeeds { holds(result, a, b) and result is not :undecided }
 
-  if a.spellings is [first] and b.spellings is [second] and first.differs_at_an_end(second) {
+  if a.spellings() is [first] and b.spellings() is [second] and first.differs_at_an_end(second) {
     return :disjoint
   }
 
@@ -97,8 +97,8 @@ pub fn find_example(a: Pattern, b: Pattern, excluded: [Spelling], edit budget: B
   }
 
   // One spelling is enough for each of the two, but the excluded ones are searched all together.
-  for first in a.spellings {
-    for second in b.spellings {
+  for first in a.spellings() {
+    for second in b.spellings() {
       if find_name(Query { first, second, excluded }, edit budget) is some(name) {
         return text_of(name)
       }
@@ -111,9 +111,9 @@ pub fn find_example(a: Pattern, b: Pattern, excluded: [Spelling], edit budget: B
 fn check_subset(a: Pattern, b: Pattern, edit budget: Budget) -> Bool fails OverBudget {
   claim if succeeds { result == is_subset(a, b) }
 
-  anything = Pattern { spellings: [Spelling { steps: [], last_gap: :anything }] }
+  anything = Pattern.single([Spelling { steps: [], last_gap: :anything }])
   prove every name: List<Char> { anything.accepts(name) }
-  find_example(a, anything, b.spellings, edit budget) is none
+  find_example(a, anything, b.spellings(), edit budget) is none
 }
 
 // Most spellings plainly have no name in common, and a search is far cheaper without those.

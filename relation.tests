@@ -112,7 +112,7 @@ test "a comparison costs the same, and has the same example, either way round" {
 }
 
 fn union_of(texts: [Str]) -> Pattern {
-  Pattern { spellings: texts.flat_map(text => syntax.parse_path(text).spellings) }
+  :several(texts.flat_map(text => copy syntax.parse_path(text).spellings()))
 }
 
 test "spellings can contain together what none does alone" {

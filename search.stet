@@ -123,6 +123,7 @@ fn Query.moves(self, state: State, edit budget: Budget) -> List<Move> fails Over
   budget.spend(cost)
   samples = sample_chars(sets)
   var moves = List<Move>()
+  moves.reserve(2 * samples.size)
   for at, char in samples {
     invariant every i in 0..at {
       every rest: List<Char> {

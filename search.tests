@@ -2,8 +2,8 @@ import ./spelling { Gap }
 import ./syntax
 
 fn find(first: Str, second: Str, excluded: [Str], units: Size = 100_000) -> Text? {
-  spellings = excluded.map(text => syntax.parse(text).spellings[0])
-  (a, b) = (syntax.parse(first).spellings[0], syntax.parse(second).spellings[0])
+  spellings = excluded.map(text => syntax.parse(text).spellings()[0])
+  (a, b) = (syntax.parse(first).spellings()[0], syntax.parse(second).spellings()[0])
   var budget = Budget.new(units)
   query = Query { first: a, second: b, excluded: spellings }
   Text.from_chars(try query.find_name(edit budget))

@@ -1,6 +1,7 @@
 // What a pattern with no braces means, and how a name is matched against one.
 part proofs/spelling
 
+import hint
 import ./char_set { CharSet }
 import ./threads
 
@@ -27,7 +28,10 @@ fn Spelling.gap(self, at: Size) -> Gap {
   if at < @steps.size { @steps[at].gap } else if at == @steps.size { @last_gap } else { :nothing }
 }
 
-fn Spelling.has_star(self, at: Size) -> Bool { @gap(at) is not :nothing }
+fn Spelling.has_star(self, at: Size) -> Bool {
+  if at < @steps.size { return @steps[at].gap is not :nothing }
+  at == @steps.size and @last_gap is not :nothing
+}
 
 // Whether the gap here can take any character that a name may go on with.
 pub fn Spelling.has_open_gap(self, at: Size) -> Bool {
@@ -93,11 +97,17 @@ pub spec fn Spelling.treats_alike(self, position: Position, a: Char, b: Char) ->
 
 pub spec fn Spelling.accepts(self, name: [Char]) -> Bool { @accepts_from(@start(), name) }
 
-pub fn Spelling.matches(self, name: [Char]) -> Bool {
+// A lookup tries this on every pattern, and is a third slower if that takes a call.
+pub inline fn Spelling.matches(self, name: [Char]) -> Bool {
   claim result == @accepts(name)
 
   proof accepting_needs_a_fit(self, @start(), name)
-  @fits(name) and (not @is_path or threads.matches([self], name))
+  @may_end_like(name) and @fits(name) and (not @is_path or @follows_threads(name))
+}
+
+fn Spelling.follows_threads(self, name: [Char]) -> Bool {
+  hint.no_inline()
+  threads.matches([self], name)
 }
 
 // Whether the name would match if slashes were ordinary, and each gap were a star.
@@ -105,7 +115,6 @@ pub fn Spelling.matches(self, name: [Char]) -> Bool {
 fn Spelling.fits(self, name: [Char]) -> Bool {
   claim result == @fits_from(0, name)
 
-  if not @may_end_like(name) { return false }
   var at: Size = 0, used: Size = 0
   var star: Size? = none
   while used < name.size {
@@ -141,7 +150,7 @@ fn Spelling.fits(self, name: [Char]) -> Bool {
 }
 
 // A quick test of the steps after the last star, which is where most names fail.
-fn Spelling.may_end_like(self, name: [Char]) -> Bool {
+inline fn Spelling.may_end_like(self, name: [Char]) -> Bool {
   claim result or not @fits_from(0, name)
 
   if name.size < @steps.size {
@@ -149,11 +158,14 @@ fn Spelling.may_end_like(self, name: [Char]) -> Bool {
     return false
   }
 
+  if @has_star(@steps.size) { return true }
   for back in 0..@steps.size {
+    invariant back == @steps.size or @is_starless(@steps.size - back, @steps.size + 1)
+
     at = @steps.size - 1 - back
-    if @has_star(at + 1) { break }
     proof tail_lines_up(self, 0, at, name)
     if not @allows(at, name[name.size - 1 - back]) { return false }
+    if @has_star(at) { break }
   }
 
   true

@@ -62,7 +62,7 @@ pub fn parse(text: Str) -> Pattern fails BadPattern {
     }
   }
 
-  Pattern { spellings: [Spelling { steps, last_gap: gap }] }
+  :single([Spelling { steps, last_gap: gap }])
 }
 
 pub spec fn spells(text: Str, pattern: Pattern, has_paths: Bool) -> Bool {

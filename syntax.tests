@@ -62,7 +62,7 @@ test "no text makes the parser panic" (text: Text) {
 }
 
 test "a long set of classes' opening halves is read in time" {
-  expect parse("[{"[:".repeat(1_000_000)}a]").spellings[0].steps.size == 1
+  expect parse("[{"[:".repeat(1_000_000)}a]").spellings()[0].steps.size == 1
 }
 
 // No budget covers the parser. If it took quadratic time, this would exceed the test's limits.
@@ -70,7 +70,7 @@ test "a long run of any two special characters is read in time, in a set or out 
   special = `* [ ] - : . \`.words().list()
   run = "{special[each(0..7)]}{special[each(0..7)]}".repeat(250_000)
   pattern = parse("{each("", "[")}{run}a]") catch _ { return }
-  expect not pattern.spellings[0].steps.is_empty()
+  expect not pattern.spellings()[0].steps.is_empty()
 }
 
 // Every text that's made of at most this many pieces. The alphabet has a space between pieces.
