@@ -1,4 +1,5 @@
 import ./model { Piece, Pieces }
+import ./path_model { Shape }
 import ./syntax
 
 fn relate(a: Str, b: Str, units: Size = 100_000) -> Relation {
@@ -83,13 +84,13 @@ test "a small budget gives the full answer or none" (a: Pieces, b: Pieces, units
 }
 
 // Returns the answer, and what's left of the budget.
-fn measure(a: [Piece], b: [Piece]) -> (Relation, Size) {
+fn measure(a: Pattern, b: Pattern) -> (Relation, Size) {
   var budget = Budget.new(100_000)
-  answer = decide(syntax.parse(model.text_of(a)), syntax.parse(model.text_of(b)), edit budget)
+  answer = decide(a, b, edit budget)
   (answer, budget.left)
 }
 
-fn expect_same_both_ways(a: [Piece], b: [Piece]) {
+fn expect_same_both_ways(a: Pattern, b: Pattern) {
   (answer, left) = measure(a, b)
   mirrored: Relation = match answer {
     :narrower => :wider
@@ -106,9 +107,14 @@ test "a comparison costs the same, and has the same example, either way round" {
   patterns = model.all_patterns(3)
     .filter(pieces => not pieces.has(:star))
     .map(pieces => pieces.flat_map(piece => [Piece.star, piece]))
+    .map(pieces => syntax.parse(model.text_of(pieces)))
   for at, a in patterns {
     for b in patterns[..at] { expect_same_both_ways(a, b) }
   }
+}
+
+test "so does a comparison of path patterns" (a: Shape, b: Shape) {
+  expect_same_both_ways(syntax.parse_path(a.text()), syntax.parse_path(b.text()))
 }
 
 fn union_of(texts: [Str]) -> Pattern {

@@ -1,8 +1,9 @@
 // Runs random additions and preferences through a Registry, and checks it on every short name
 // against a model that knows a pattern only by which of those names it matches.
 import glob
-import narrowest { Registry, UndecidedPair }
+import narrowest { Paths, Registry, Syntax, UndecidedPair }
 import ../model { Piece }
+import ../path_model { Shape }
 
 const names: List<Text> = model.all_names(5)
 
@@ -110,7 +111,7 @@ fn build(additions: [Addition], budget: Size) -> (Registry<Int>, Model) {
 }
 
 // Returns the ids that a lookup offers, and whether it was decided.
-fn offered(registry: Registry<Int>, name: Str) -> (List<Size>, Bool) {
+fn offered<Style: Syntax>(registry: Registry<Int, Style>, name: Str) -> (List<Size>, Bool) {
   match registry.lookup(name) {
     :unmatched => ([], true)
     :found(winner) => ([Size(winner.value)], true)
@@ -242,5 +243,91 @@ test "a small budget never gives a false parent, or puts one after its child" (
       expect plain.is_narrower(try plain.texts.find(place.pattern), try plain.texts.find(parent))
       expect places[..at].any(earlier => earlier.pattern == parent)
     }
+  }
+}
+
+// A shape has at most three parts, so these are enough to tell any two apart.
+const paths: List<Text> = path_model.all_paths(5)
+
+data PathAddition { shape: Shape, preference: (u8, u8)? }
+
+type PathAdditions = List<PathAddition> where it.size <= 6
+
+fn build_paths(additions: [PathAddition], budget: Size) -> (Registry<Int, Paths>, Model) {
+  var registry = Registry<Int, Paths>.new(budget), plain = Model {}
+  for addition in additions {
+    text = addition.shape.text()
+    if not plain.texts.has(text) {
+      id = plain.texts.size
+      registry.add(text, id)
+      for other, earlier in plain.texts {
+        if narrowest.compare_paths(earlier, text, budget) is :undecided {
+          plain.undecided.extend([(other, id), (id, other)])
+        }
+      }
+
+      plain.texts.push(text)
+      plain.coverages.push(path_model.coverage(text, paths))
+    }
+
+    (a, b) = addition.preference else continue
+    (winner, loser) = (Size(a) % plain.texts.size, Size(b) % plain.texts.size)
+    registry.prefer(plain.texts[winner], over: plain.texts[loser]) catch _ {
+      expect not plain.allows(winner, loser)
+      continue
+    }
+
+    expect plain.allows(winner, loser)
+    plain.preferences.add((winner, loser))
+  }
+
+  (registry, plain)
+}
+
+test "path patterns are looked up, audited and arranged as in the model" (
+  additions: PathAdditions,
+) {
+  set_time_limit(120s)
+  (registry, plain) = build_paths(additions, narrowest.default_budget)
+  candidates = List.filled_by(paths.size, at => plain.candidates(at))
+  for at, path in paths { expect offered(registry, path) == (candidates[at], true) }
+
+  report = registry.audit()
+  expect report.undecided.is_empty()
+  for b, second in plain.texts {
+    for a, first in plain.texts[..b] {
+      ties = candidates.any(ids => ids.has(a) and ids.has(b))
+      expect report.conflicts.any(pair => pair.first == first and pair.second == second) == ties
+      expect report.settled.any(pair => pair.first == first and pair.second == second)
+        == (plain.are_unranked(a, b) and not ties)
+    }
+  }
+
+  for overlap in report.conflicts + report.settled {
+    expect path_model.coverage(overlap.first, [overlap.example]) == [true]
+    expect path_model.coverage(overlap.second, [overlap.example]) == [true]
+  }
+
+  for overlap in report.conflicts { expect registry.lookup(overlap.example) is :tied(_) }
+  for place in registry.hierarchy() {
+    id = try plain.texts.find(place.pattern)
+    wider = plain.ids().filter(other => plain.is_narrower(id, other))
+    nearest = wider.filter(other => not wider.any(between => plain.is_narrower(between, other)))
+    expect place.parents == nearest.map(other => plain.texts[other])
+  }
+}
+
+test "a small budget never gives a path a wrong answer, or hides a tie" (
+  additions: PathAdditions,
+  budget: u8,
+) {
+  set_time_limit(120s)
+  (registry, plain) = build_paths(additions, Size(budget) * 8)
+  is_clean = registry.audit().is_clean()
+  for at, path in paths {
+    (ids, is_decided) = offered(registry, path)
+    candidates = plain.candidates(at)
+    expect if is_decided { ids == candidates } else { candidates.all(id => ids.has(id)) }
+    expect not is_clean or (is_decided and candidates.size <= 1)
   }
 }
