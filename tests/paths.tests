@@ -126,3 +126,56 @@ test "without the option, a match on the four mistakes still compiles" {
 
   expect false
 }
+
+test "the default budget decides all that's asked of elaborate real path patterns" {
+  uuid = "????????-????-????-????-????????????"
+  date = "[0-9][0-9][0-9][0-9]-[0-1][0-9]-[0-3][0-9]"
+  patterns: List<Text> = [
+    "**",
+    "**/*.*",
+    "**/.*",
+    "**/.*/**",
+    "**/node_modules/**",
+    "**/node_modules/**/node_modules/**/package.json",
+    `**/{__tests__,__mocks__,test,tests}/**/*.{js,jsx,ts,tsx,mjs,cjs}`,
+    `**/*.{js,jsx,ts,tsx,mjs,cjs}`,
+    `**/*.{test,spec,stories}.{js,jsx,ts,tsx}`,
+    `**/*{.,-,_}{test,spec}*`,
+    `{src,lib,test}/**/*.{test,spec}.{js,jsx,ts,tsx}`,
+    `{apps,packages,tools}/*/{src,lib,test}/**/*.{test,spec}.{js,jsx,ts,tsx}`,
+    `{apps,packages,tools}/*/{src,lib,test}/**/*.{js,jsx,ts,tsx,css,json}`,
+    `{assets,public,static}/**/*.{png,jpg,jpeg,gif,svg,webp,avif,ico}`,
+    `**/{Dockerfile,Makefile,docker-compose}{,.*}`,
+    `**/src/{main,test}/{java,kotlin}/**/*{Test,Tests,IT}.{java,kt}`,
+    "**/*_*_*_*.*",
+    "**/*{uuid}*",
+    "logs/*{uuid}*",
+    "logs/*-{uuid}.log",
+    "logs/*{uuid}*/**",
+    "logs/*{date}*/**",
+    "logs/*{date}T??:??:??*/*.log",
+    "**/lib*.so.[0-9]*.[0-9]*",
+  ]
+  report = path_registry_of(patterns.map(pattern => pattern[..])).audit()
+  expect report.undecided == []
+}
+
+test "a build tool's table of 500 patterns is added and audited with nothing undecided" {
+  set_time_limit(120s)
+  patterns = List.filled_by(50, n => n).flat_map(n => [
+    "**/*.ext{n}",
+    "**/*.\{ext{n},ext{n + 1}}",
+    "**/tool{n}.config.\{js,ts,json}",
+    "**/generated{n}/**",
+    "packages/*/src/**/*.ext{n}",
+    "packages/module{n}/**",
+    "packages/module{n}/package.json",
+    "packages/module{n}/src/**/*.\{js,jsx,ts,tsx}",
+    "packages/module{n}/\{src,lib,test}/**/*.\{test,spec}.\{js,jsx,ts,tsx}",
+    "\{docs,examples}/topic{n}/*.md",
+  ])
+  broad: List<Str> = ["packages/**", `**/*.{js,ts}`, `**/*.{ts,tsx}`, "**/*.ts", "**/src/**"]
+  registry = path_registry_of(patterns.map(pattern => pattern[..]) + broad)
+  expect registry.audit().undecided == []
+  expect answer(registry, "packages/module7/package.json") == "found packages/module7/package.json"
+}
