@@ -11,6 +11,7 @@ import ./audit
 import ./hierarchy
 import ./ranking { Choice, Ranking }
 import ./relation
+import ./spelling { is_path }
 import ./syntax
 
 pub type BadPattern = syntax.BadPattern
@@ -103,6 +104,9 @@ pub type Registry<Value: Owned, Style: Syntax = Names> {
   claim every id, entry in @entries {
     syntax.spells(entry.pattern, @ranking.pattern(id), @has_paths)
   }
+  claim if @has_paths {
+    every id in 0..@ranking.size() { @ranking.pattern(id).accepts_only_paths() }
+  }
   // Each text leads to its own entry, and no other text leads to any.
   claim every id, entry in @entries { @ids.get(entry.pattern) == id }
   claim every text, id in @ids { id < @entries.size and @entries[id].pattern == text }
@@ -126,6 +130,10 @@ pub fn compare_paths(first: Str, second: Str, budget: Size = default_budget) -> 
       or syntax.parse_path(second) fails BadPathPattern)
   claim if succeeds and syntax.parse_path(first) returns a and syntax.parse_path(second) returns b {
     relation.holds(result, a, b) and (result is :undecided) == relation.is_too_hard(a, b, budget)
+  }
+
+  claim if succeeds and result is :equivalent(example) | :overlapping(example) {
+    is_path(example.chars.remaining())
   }
 
   relation.compare(syntax.parse_path(first), syntax.parse_path(second), budget)

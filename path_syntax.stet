@@ -39,6 +39,9 @@ data Token { position: Size, mark: Char, symbol: Symbol }
 pub fn parse_path(text: Str) -> Pattern fails BadPathPattern {
   claim terminates
   claim never panics
+  claim if succeeds {
+    result.accepts_only_paths() and 1 <= result.spellings().size <= 1000
+  }
 
   tokens = read_tokens(text) catch BadPattern { pattern, position, mistake } {
     fail BadPathPattern { pattern, position, mistake: path_mistake(mistake) }
@@ -104,6 +107,12 @@ fn expand_braces(text: Str, tokens: [Token], only_counts: Bool) -> List<List<rea
 }
 
 fn read_segments(text: Str, tokens: [read Token]) -> Spelling fails BadPathPattern {
+  claim if succeeds {
+    every name: List<Char> {
+      if result.accepts(name) { spelling.is_path(name) }
+    }
+  }
+
   var steps = List<Step>(), gap = Gap.nothing, start: Size = 0
   for end in 0..=tokens.size {
     is_last = end == tokens.size
@@ -135,7 +144,14 @@ fn read_segments(text: Str, tokens: [read Token]) -> Spelling fails BadPathPatte
     }
   }
 
-  Spelling { steps, last_gap: gap, is_path: true }
+  whole = Spelling { steps, last_gap: gap, is_path: true }
+  prove every name: List<Char> {
+    if whole.accepts(name) { spelling.is_path(name) }
+  } by {
+    accepts_only_paths(whole, name)
+  }
+
+  whole
 }
 
 fn refusal(text: Str, position: Size, mistake: PathMistake) -> BadPathPattern {

@@ -1,5 +1,5 @@
 // A pattern matches whatever any of its spellings does. Only braces give it more than one.
-import ./spelling { Spelling }
+import ./spelling { Spelling, is_path }
 
 // A lone spelling is held in place, since a lookup would be much slower if it had to follow a
 // pointer for each pattern.
@@ -14,6 +14,12 @@ pub fn Pattern.spellings(self) -> [Spelling] {
 
 pub spec fn Pattern.accepts(self, name: [Char]) -> Bool {
   any spelling in @spellings() { spelling.accepts(name) }
+}
+
+pub spec fn Pattern.accepts_only_paths(self) -> Bool {
+  every name: List<Char> {
+    if @accepts(name) { is_path(name) }
+  }
 }
 
 pub fn Pattern.matches(self, name: [Char]) -> Bool {

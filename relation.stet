@@ -2,7 +2,7 @@
 import ./budget { Budget, OverBudget }
 import ./pattern { Pattern }
 import ./search { Query }
-import ./spelling { Spelling }
+import ./spelling { Spelling, star_accepts_everything }
 
 // How one pattern stands to another. Each Text is an example name that matches both.
 pub type Relation = narrower | wider | equivalent(Text) | overlapping(Text) | disjoint | undecided
@@ -96,6 +96,8 @@ pub fn find_example(a: Pattern, b: Pattern, excluded: [Spelling], edit budget: B
     every name: List<Char> { not is_wanted(a, b, excluded, name) }
   }
 
+  claim fails == Budget.spend failed OverBudget
+
   // One spelling is enough for each of the two, but the excluded ones are searched all together.
   for first in a.spellings() {
     for second in b.spellings() {
@@ -112,7 +114,10 @@ fn check_subset(a: Pattern, b: Pattern, edit budget: Budget) -> Bool fails OverB
   claim if succeeds { result == is_subset(a, b) }
 
   anything = Pattern.single([Spelling { steps: [], last_gap: :anything }])
-  prove every name: List<Char> { anything.accepts(name) }
+  prove every name: List<Char> { anything.accepts(name) } by {
+    star_accepts_everything(anything.spellings()[0], name)
+  }
+
   find_example(a, anything, b.spellings(), edit budget) is none
 }
 
@@ -123,11 +128,18 @@ fn find_name(query: Query, edit budget: Budget) -> List<Char>? fails OverBudget 
     every name: List<Char> { not query.wants(name) }
   }
 
+  claim fails == Budget.spend failed OverBudget
+
   // Name patterns have one spelling each, and only get here if they don't plainly differ.
   if not query.first.is_path { return query.find_name(edit budget) }
   if plainly_differ(query.first, query.second, edit budget) { return none }
   var excluded = List<Spelling>()
-  for spelling in query.excluded {
+  for done, spelling in query.excluded {
+    invariant every name: List<Char> {
+      Query { ..query, excluded }.wants(name)
+        == Query { ..query, excluded: query.excluded[..done] }.wants(name)
+    }
+
     if plainly_differ(query.first, spelling, edit budget) { continue }
     if not plainly_differ(query.second, spelling, edit budget) { excluded.push(spelling) }
   }

@@ -41,6 +41,8 @@ pub fn Query.find_name(self, edit budget: Budget) -> List<Char>? fails OverBudge
     every name: List<Char> { not @wants(name) }
   }
 
+  claim fails == Budget.spend failed OverBudget
+
   start = State {
     first: @first.start(),
     second: @second.start(),

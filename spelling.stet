@@ -97,6 +97,14 @@ pub spec fn Spelling.treats_alike(self, position: Position, a: Char, b: Char) ->
 
 pub spec fn Spelling.accepts(self, name: [Char]) -> Bool { @accepts_from(@start(), name) }
 
+// One or more non-empty segments, joined by single slashes.
+pub spec fn is_path(name: [Char]) -> Bool {
+  not name.is_empty()
+    and name[0] != '/'
+    and name[name.size - 1] != '/'
+    and every at in 1..name.size { name[at - 1] != '/' or name[at] != '/' }
+}
+
 // A lookup tries this on every pattern, and is a third slower if that takes a call.
 pub inline fn Spelling.matches(self, name: [Char]) -> Bool {
   claim result == @accepts(name)

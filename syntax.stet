@@ -3,7 +3,7 @@ part path_syntax
 
 import ./char_set { CharRange, CharSet }
 import ./pattern { Pattern }
-import ./spelling { Gap, Spelling, Step }
+import ./spelling { Gap, Spelling, Step, accepts_only_paths }
 
 // A shell would take most of these literally, and a typing mistake would then silently never match.
 pub table Mistake    | message: Str {

@@ -29,7 +29,12 @@ pub spec fn any_accepts_after(
   any thread in threads { thread.accepts_after(spellings, char, rest) }
 }
 
+spec fn are_all_in(spellings: [Spelling], threads: [Thread]) -> Bool {
+  every thread in threads { thread.spelling < spellings.size }
+}
+
 pub fn start(spellings: [Spelling]) -> List<Thread> {
+  claim are_all_in(spellings, result)
   claim every name: List<Char> {
     any_accepts(spellings, result, name) == any spelling in spellings { spelling.accepts(name) }
   }
@@ -42,10 +47,12 @@ pub fn start(spellings: [Spelling]) -> List<Thread> {
 
 // Takes at most the name's length times the spellings'.
 pub fn matches(spellings: [Spelling], name: [Char]) -> Bool {
+  claim never panics
   claim result == any spelling in spellings { spelling.accepts(name) }
 
   var threads = start(spellings)
   for used, char in name {
+    invariant are_all_in(spellings, threads)
     invariant any_accepts(spellings, threads, name[used..])
       == any spelling in spellings { spelling.accepts(name) }
 
@@ -64,12 +71,15 @@ pub fn has_finished(spellings: [Spelling], threads: [Thread]) -> Bool {
 
 // Returns the threads that are left after one more character.
 pub fn advance(spellings: [Spelling], threads: [Thread], char: Char) -> List<Thread> {
+  claim are_all_in(spellings, result)
   claim every rest: List<Char> {
     any_accepts(spellings, result, rest) == any_accepts_after(spellings, threads, char, rest)
   }
 
   var next = List<Thread>()
   for thread in threads {
+    invariant are_all_in(spellings, next)
+
     (spelling, at) = (spellings[thread.spelling], thread.position.at)
     if spelling.takes(thread.position, char) {
       add(spellings, edit next, Thread { ..thread, position: spelling.after(char, at + 1) })

@@ -1,7 +1,7 @@
 // The rules that tie an audit to the lookups that follow it.
 part of narrowest
 
-pub proof fn clean_audit_leaves_no_tie(registry: Registry<Int>, name: Str) {
+pub proof fn clean_audit_leaves_no_tie<Style: Syntax>(registry: Registry<Int, Style>, name: Str) {
   claim if registry.audit() returns report and report.is_clean() {
     registry.lookup(name) is :unmatched | :found(_)
   }
@@ -12,7 +12,10 @@ pub proof fn clean_audit_leaves_no_tie(registry: Registry<Int>, name: Str) {
 }
 
 // A lookup of a conflict's example offers both of its patterns.
-pub proof fn conflict_shows_in_a_lookup(registry: Registry<Int>, conflict: Overlap) {
+pub proof fn conflict_shows_in_a_lookup<Style: Syntax>(
+  registry: Registry<Int, Style>,
+  conflict: Overlap,
+) {
   claim if registry.audit() returns report
       and report.conflicts.has(conflict)
       and registry.lookup(conflict.example) returns answer {
@@ -41,7 +44,7 @@ spec fn offers(answer: Lookup<Int>, pattern: Str) -> Bool {
   }
 }
 
-proof fn candidate_is_offered(registry: Registry<Int>, id: Size, name: Str) {
+proof fn candidate_is_offered<Style: Syntax>(registry: Registry<Int, Style>, id: Size, name: Str) {
   require id < registry.entries.size and registry.ranking.is_candidate(id, name.chars.remaining())
   claim if registry.lookup(name) returns answer { offers(answer, registry.entries[id].pattern) }
 
@@ -52,5 +55,21 @@ proof fn candidate_is_offered(registry: Registry<Int>, id: Size, name: Str) {
         prove registry.is_match_of(matches[at], id)
       }
     }
+  }
+}
+
+pub proof fn only_paths_are_matched(registry: Registry<Int, Paths>, name: Str) {
+  claim if registry.lookup(name) returns answer and not is_path(name.chars.remaining()) {
+    answer is :unmatched
+  }
+}
+
+pub proof fn every_example_is_a_path(registry: Registry<Int, Paths>) {
+  claim if registry.audit() returns report {
+    (every pair in report.conflicts { is_path(pair.example.chars.remaining()) })
+      and (every pair in report.settled { is_path(pair.example.chars.remaining()) })
+      and every pair in report.undecided {
+        if pair.example is some(example) { is_path(example.chars.remaining()) }
+      }
   }
 }

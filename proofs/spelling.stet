@@ -112,3 +112,36 @@ proof fn tail_has_a_fixed_size(spelling: Spelling, at: Size, name: [Char]) {
   require at <= spelling.steps.size, spelling.is_starless(at, spelling.steps.size + 1)
   claim if spelling.fits_from(at, name) { name.size == spelling.steps.size - at }
 }
+
+proof fn no_segment_is_empty(spelling: Spelling, position: Position, name: [Char]) {
+  require spelling.is_path
+  claim if spelling.accepts_from(position, name) {
+    (if name.is_empty() { not position.starts_segment } else { name[name.size - 1] != '/' })
+      and (not position.starts_segment or name[0] != '/')
+      and every at in 1..name.size { name[at - 1] != '/' or name[at] != '/' }
+  }
+
+  decreases name.size
+
+  if not name.is_empty() {
+    no_segment_is_empty(spelling, spelling.after(name[0], position.at), name[1..])
+    if position.at < spelling.steps.size {
+      no_segment_is_empty(spelling, spelling.after(name[0], position.at + 1), name[1..])
+    }
+  }
+}
+
+pub proof fn accepts_only_paths(spelling: Spelling, name: [Char]) {
+  require spelling.is_path
+  claim if spelling.accepts(name) { is_path(name) }
+
+  no_segment_is_empty(spelling, spelling.start(), name)
+}
+
+pub proof fn star_accepts_everything(spelling: Spelling, name: [Char]) {
+  require spelling.steps.is_empty() and spelling.last_gap is :anything and not spelling.is_path
+  claim spelling.accepts(name)
+  decreases name.size
+
+  if not name.is_empty() { star_accepts_everything(spelling, name[1..]) }
+}
