@@ -1,6 +1,8 @@
-// A generic function is proved for the types that it's called with, so these have `add` proved for
-// each syntax.
-import ./narrowest { BadPathPattern, BadPattern, Duplicate, Paths, Registry }
+// A generic function is proved for the types that it's called with, so these have the methods that
+// edit a registry proved for each syntax.
+import ./narrowest {
+  BadPathPattern, BadPattern, BadPreference, Duplicate, Paths, Registry, UnknownPattern,
+}
 
 pub fn add_name_pattern(edit registry: Registry<Int>, pattern: Str, value: Int)
     fails BadPattern | Duplicate {
@@ -10,4 +12,9 @@ pub fn add_name_pattern(edit registry: Registry<Int>, pattern: Str, value: Int)
 pub fn add_path_pattern(edit registry: Registry<Int, Paths>, pattern: Str, value: Int)
     fails BadPathPattern | Duplicate {
   registry.add(pattern, value)
+}
+
+pub fn prefer_path_pattern(edit registry: Registry<Int, Paths>, winner: Str, loser: Str)
+    fails UnknownPattern | BadPreference {
+  registry.prefer(winner, over: loser)
 }
