@@ -6,6 +6,7 @@ import ./budget { Budget, OverBudget }
 import ./pattern { Pattern }
 import ./ranking { Ranking, undecided_means_too_hard }
 import ./relation { are_disjoint, is_example, is_narrower }
+import ./spelling { Spelling }
 
 // Each Text is a name that both patterns match.
 pub type Verdict = conflict(Text) | settled(Text) | undecided(Text?)
@@ -229,8 +230,49 @@ fn find_free_name(
   }
 
   if rivals.is_empty() { return example }
+  if ranking.pattern(first).is_path() {
+    return find_free_path(ranking, first, second, rivals, example, edit budget)
+  }
+
   chars = example.char_list()
   if not rivals.any(id => ranking.pattern(id).matches(chars)) { return example }
   excluded = rivals.flat_map(id => copy ranking.pattern(id).spellings())
   relation.find_example(ranking.pattern(first), ranking.pattern(second), excluded, edit budget)
+}
+
+// A table of paths can have hundreds of rivals for one pair, and a search past all of them would
+// exceed its budget. So a rival is only brought in once it has taken a path that was tried.
+fn find_free_path(
+  ranking: Ranking,
+  first: Size,
+  second: Size,
+  rivals: [Size],
+  example: Str,
+  edit budget: Budget,
+) -> Text? fails OverBudget {
+  proved require first < second < ranking.size(), every id in rivals { id < ranking.size() }
+  proved require is_example(example, ranking.pattern(first), ranking.pattern(second))
+  claim if succeeds and result is some(name) {
+    is_free(ranking, first, second, rivals, name.chars.remaining())
+  }
+
+  claim if succeeds and result is none {
+    every name: List<Char> { not is_free(ranking, first, second, rivals, name) }
+  }
+
+  claim fails == Budget.spend failed OverBudget
+
+  (a, b) = (ranking.pattern(first), ranking.pattern(second))
+  var path: Text = example, excluded = List<Spelling>()
+  loop {
+    invariant is_example(path, a, b)
+    invariant every name: List<Char> {
+      if is_free(ranking, first, second, rivals, name) { relation.is_wanted(a, b, excluded, name) }
+    }
+
+    chars = path.char_list()
+    taker = rivals.first_where(id => ranking.pattern(id).matches(chars)) else return path
+    excluded.extend(ranking.pattern(taker).spellings())
+    path = try relation.find_example(a, b, excluded, edit budget)
+  }
 }

@@ -179,3 +179,18 @@ test "a build tool's table of 500 patterns is added and audited with nothing und
   expect registry.audit().undecided == []
   expect answer(registry, "packages/module7/package.json") == "found packages/module7/package.json"
 }
+
+test "the search for a tie spends no budget on rivals that it never meets" {
+  var registry = path_registry_of(["**/dist/**", "**/utils/**"], budget: 20_000)
+  for n in 0..40 {
+    rival = "**/{n}_folder/**"
+    registry.add(rival, n)
+    registry.prefer(rival, over: "**/dist/**")
+  }
+
+  registry.add("dist/utils/**", 0)
+  report = registry.audit()
+  expect report.undecided == []
+  expect report.conflicts.first() is some(conflict)
+    and answer(registry, conflict.example) == "tied **/dist/** **/utils/**"
+}
