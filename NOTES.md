@@ -1,7 +1,9 @@
 # Notes
 
 ## Open questions
-None.
+- **May a bad path pattern have a failure of its own?** It fails with `BadPathPattern`, and the option
+  is part of the registry's type. One `BadPattern` for both would need new cases in `Mistake`, and a
+  program that matches on those would no longer compile.
 
 ## Rules that must always hold
 1. A pattern always beats one that strictly contains it, whatever their lengths, the order in which

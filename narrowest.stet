@@ -1,4 +1,5 @@
-// Associates names with values through wildcard patterns, such as test_*.txt.
+// Associates names with values through wildcard patterns, such as test_*.txt, or paths with
+// values through path patterns, such as src/**/*.{c,h}.
 //
 // Patterns are ranked by the names that they match, and never by their length or order: one beats
 // another if it matches only some of the other's names.
@@ -28,7 +29,7 @@ pub type Names = syntax.Names
 pub type Paths = syntax.Paths
 
 // The work that one comparison may do, unless the caller says otherwise. Everyday patterns need a
-// few thousand units.
+// few thousand units for each spelling.
 pub const default_budget: Size = 1_000_000
 
 // A pattern is identified by its text, so the same text can't be added twice.
