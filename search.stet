@@ -53,8 +53,10 @@ pub fn Query.find_name(self, edit budget: Budget) -> List<Char>? fails OverBudge
   visited.add(Node { state: start, parent: 0, char: '\0' })
   var done: Size = 0
   while done < visited.nodes.size {
-    // The first of these is why a name that's found is right, and the second why none is missed.
+    // This is why a name that's found is right.
     invariant @is_tree(visited.nodes)
+
+    // This is why none is missed.
     invariant every i in 0..done { @is_explored(visited.nodes, visited.nodes[i].state) }
     decreases budget.left
 

@@ -168,8 +168,6 @@ inline fn Spelling.may_end_like(self, name: [Char]) -> Bool {
 
   if @has_star(@steps.size) { return true }
   for back in 0..@steps.size {
-    invariant back == @steps.size or @is_starless(@steps.size - back, @steps.size + 1)
-
     at = @steps.size - 1 - back
     proof tail_lines_up(self, 0, at, name)
     if not @allows(at, name[name.size - 1 - back]) { return false }

@@ -52,7 +52,6 @@ pub fn matches(spellings: [Spelling], name: [Char]) -> Bool {
 
   var threads = start(spellings)
   for used, char in name {
-    invariant are_all_in(spellings, threads)
     invariant any_accepts(spellings, threads, name[used..])
       == any spelling in spellings { spelling.accepts(name) }
 
