@@ -105,15 +105,16 @@ pub spec fn is_path(name: [Char]) -> Bool {
     and every at in 1..name.size { name[at - 1] != '/' or name[at] != '/' }
 }
 
-// A lookup tries this on every pattern, and is a third slower if that takes a call.
+// A lookup tries this on every pattern, and is a third slower if its quick test takes a call.
 pub inline fn Spelling.matches(self, name: [Char]) -> Bool {
   claim result == @accepts(name)
 
   proof accepting_needs_a_fit(self, @start(), name)
-  @may_end_like(name) and @fits(name) and (not @is_path or @follows_threads(name))
+  @may_end_like(name) and @fits(name) and (not @is_path or @matches_path(name))
 }
 
-fn Spelling.follows_threads(self, name: [Char]) -> Bool {
+// `fits` only retries the latest star, which isn't enough once a star can't take a slash.
+fn Spelling.matches_path(self, name: [Char]) -> Bool {
   hint.no_inline()
   threads.matches([self], name)
 }
