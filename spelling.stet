@@ -1,7 +1,6 @@
 // What a pattern with no braces means, and how a name is matched against one.
 part proofs/spelling
 
-import hint
 import ./char_set { CharSet }
 import ./threads
 
@@ -110,13 +109,10 @@ pub inline fn Spelling.matches(self, name: [Char]) -> Bool {
   claim result == @accepts(name)
 
   proof accepting_needs_a_fit(self, @start(), name)
-  @may_end_like(name) and @fits(name) and (not @is_path or @matches_path(name))
-}
+  if not (@may_end_like(name) and @fits(name)) { return false }
 
-// `fits` only retries the latest star, which isn't enough once a star can't take a slash.
-fn Spelling.matches_path(self, name: [Char]) -> Bool {
-  hint.no_inline()
-  threads.matches([self], name)
+  // Retrying only the latest star isn't enough once a star can't take a slash.
+  not @is_path or threads.matches([self], name)
 }
 
 // Whether the name would match if slashes were ordinary, and each gap were a star.
