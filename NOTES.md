@@ -1,9 +1,12 @@
 # Notes
 
 ## Open questions
-- **May a bad path pattern have a failure of its own?** It fails with `BadPathPattern`, and the option
-  is part of the registry's type. One `BadPattern` for both would need new cases in `Mistake`, and a
-  program that matches on those would no longer compile.
+- **What should `prefer_over_all` do about a pattern that already wins over mine?** It can't be
+  preferred over that one (rules 1 and 7). We leave that pattern alone and go on with the others, so
+  that I can call it for one pattern after another, most important first. The alternative is to
+  fail, at least if it wins by a preference that I stated.
+- **And if another of its preferences would be refused,** for a longer circle or an undecided pair?
+  The whole call fails, since leaving that one out could leave a tie (rule 12).
 
 ## Rules that must always hold
 1. A pattern always beats one that strictly contains it, whatever their lengths, the order in which
@@ -22,6 +25,12 @@ With path patterns those hold of paths, and so do these:
 9. A path pattern always beats one that matches strictly more paths, however either is spelled.
 10. Every example is a path, and really matches both patterns.
 11. If the audit is clean, no path ties.
+
+When I prefer a pattern over all the others, with either kind of pattern:
+
+12. After the call succeeds, no name ties between that pattern and another, until I add more patterns.
+13. The answer for a name that the pattern doesn't match stays as it was.
+14. A call that fails changes nothing.
 
 ## Other rules
 - Names are only paths if I choose path patterns, for a registry or for one comparison.
@@ -47,7 +56,19 @@ With path patterns those hold of paths, and so do these:
 - The audit's search for a name that ties has a budget of its own for each pair. Right at its edge,
   whether that search finishes may depend on the order in which the patterns were added.
 
+## Other rules for preferring a pattern over all the others
+- It states an ordinary preference over each pattern that shares a name with mine, whether the audit
+  calls their overlap a conflict or settled. A pattern that's added afterwards gets none.
+- It returns the patterns that mine was newly preferred over, in the order they were added. One that
+  mine already beats isn't listed.
+- A pattern that already wins over mine keeps winning, and isn't listed. That's one that is narrower,
+  is preferred over mine, or is narrower than one that's preferred over mine.
+- Any other pattern that couldn't be compared with mine may share a name with it, so the call fails.
+- If several preferences would be refused, the failure names the earliest pattern that's known to
+  close a circle, or else the earliest that might.
+
 ## Other rules for path patterns
+- A bad path pattern has a failure of its own, and the option is part of the registry's type.
 - A path is one or more non-empty segments joined by single slashes. Any other name is unmatched,
   and plays no part in ranking patterns or in a tie.
 - `*`, `?` and sets never match a slash. `**` as a whole segment matches zero or more segments, or
