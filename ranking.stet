@@ -160,8 +160,21 @@ fn Ranking.has_chain(self, start: Size, end: Size, links: Links) -> Bool {
   require start < @size() and end < @size()
   claim result == @leads_to(start, end, links)
 
+  var seen = Set<Stop>()
+  @explore(start, end, links, edit seen)
+}
+
+// Returns whether a chain leads from the start to the end. The stops that have been seen already
+// are known to lead nowhere, and if this returns false, that's true of the ones that it adds too.
+fn Ranking.explore(self, start: Size, end: Size, links: Links, edit seen: Set<Stop>) -> Bool {
+  require start < @size() and end < @size()
+  proved require every stop in seen { @is_passed(seen, stop, end, links) }
+  claim result == @leads_to(start, end, links)
+  claim result or every stop in seen { @is_passed(seen, stop, end, links) }
+
   first = Stop { id: start }
-  var seen = Set.of([first]), waiting: List<Stop> = [first]
+  seen.add(first)
+  var waiting: List<Stop> = [first]
   while waiting.pop() is some(stop) {
     invariant seen.has(first)
     invariant every other in waiting { other.id < @size() and @reaches(start, other, links) }
