@@ -10,7 +10,7 @@ part proofs/narrowest
 
 import ./audit
 import ./hierarchy
-import ./ranking { Choice, Ranking }
+import ./ranking { Choice, Obstacle, Ranking }
 import ./relation
 import ./spelling { is_path }
 import ./syntax
@@ -189,6 +189,19 @@ pub fn Registry.prefer(edit self, winner: Str, over: Str) fails UnknownPattern |
   @ranking.prefer(@id_of(winner), @id_of(over)) catch Refusal(reason) {
     fail BadPreference { winner, loser: over, reason }
   }
+}
+
+// Prefers `winner` over each pattern that shares a name with it, and returns those that it didn't
+// beat before, in the order they were added. A pattern that already wins over it still does: one
+// that's narrower, is preferred over it, or is narrower than one that is. If any other preference
+// would be refused, the call fails and changes nothing.
+pub fn Registry.prefer_over_all(edit self, winner: Str) -> List<Text>
+    fails UnknownPattern | BadPreference {
+  losers = @ranking.prefer_over_all(@id_of(winner)) catch Obstacle { loser, reason } {
+    fail BadPreference { winner, loser: @entries[loser].pattern, reason }
+  }
+
+  losers.map(id => @entries[id].pattern)
 }
 
 // Returns the narrowest pattern that matches the whole name, or the candidates if there isn't one.

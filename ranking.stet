@@ -48,6 +48,9 @@ pub table Refusal | message: Str {
   undecided       | "a comparison exceeded its budget, so that might go against a narrower pattern"
 }
 
+// One of several preferences, and why it can't be stated.
+pub data Obstacle { loser: Size, reason: Refusal }
+
 pub fn Ranking.new(budget: Size) -> Ranking {
   Ranking { budget, entries: [], preferences: Set(), exits: [] }
 }
@@ -117,16 +120,56 @@ pub fn Ranking.prefer(edit self, winner: Size, loser: Size) fails Refusal {
     some(:undecided) => fails :undecided
   }
 
-  spec before = self
   if @is_preferred(winner, loser) { return }
   if not @is_known_narrower(winner, loser) {
     if @has_chain(loser, winner, :known) { fail :circular }
     if @has_chain(loser, winner, :possible) { fail :undecided }
   }
 
+  @record(winner, loser)
+}
+
+// States a preference over each pattern that needs one, and returns those patterns. They can all be
+// checked first, since a chain that ends at the winner never needs a link that leaves it.
+pub fn Ranking.prefer_over_all(edit self, winner: Size) -> List<Size> fails Obstacle {
+  require winner < @size()
+
+  losers = @needing_preference(winner)
+  if @first_leading_to(losers, winner, :known) is some(loser) {
+    fail Obstacle { loser, reason: :circular }
+  }
+
+  if @first_leading_to(losers, winner, :possible) is some(loser) {
+    fail Obstacle { loser, reason: :undecided }
+  }
+
+  for loser in losers { @record(winner, loser) }
+  losers
+}
+
+fn Ranking.record(edit self, winner: Size, loser: Size) {
+  spec before = self
   @preferences.add((winner, loser))
   @exits[winner].push(Stop { id: loser })
   proof allowed_preference_is_safe(before, @preferences, winner, loser)
+}
+
+// Returns the patterns that may share a name with the winner, where neither wins over the other
+// yet.
+fn Ranking.needing_preference(self, winner: Size) -> List<Size> {
+  require winner < @size()
+
+  superiors = @challengers(winner).filter(id => @is_preferred(id, winner))
+  var ids = List<Size>()
+  for id in 0..@size() {
+    if id == winner or @is_known_disjoint(id, winner) { continue }
+    if @is_known_to_beat(winner, id) or @is_known_to_beat(id, winner) { continue }
+
+    // The winner has already lost every name of a pattern that's inside one of its superiors.
+    if not superiors.any(superior => @is_known_narrower(id, superior)) { ids.push(id) }
+  }
+
+  ids
 }
 
 // The rule for preferences: why one is refused, or none if it's accepted.
@@ -162,6 +205,15 @@ fn Ranking.has_chain(self, start: Size, end: Size, links: Links) -> Bool {
 
   var seen = Set<Stop>()
   @explore(start, end, links, edit seen)
+}
+
+fn Ranking.first_leading_to(self, starts: [Size], end: Size, links: Links) -> Size? {
+  var seen = Set<Stop>()
+  for start in starts {
+    if @explore(start, end, links, edit seen) { return start }
+  }
+
+  none
 }
 
 // Returns whether a chain leads from the start to the end. The stops that have been seen already

@@ -1,0 +1,124 @@
+import narrowest { BadPreference, Registry, UnknownPattern }
+import ./helpers { answer, costly_a, path_registry_of, registry_of }
+
+fn registry_of_five() -> Registry<Int> { registry_of(["*", "*.h", "test_*", "*.c", "Makefile"]) }
+
+test "a pattern is preferred over all that overlap it, whether that was a conflict or settled" {
+  var registry = path_registry_of(["**/*.js", "**/*.json", "**/package.json", "**/node_modules/**"])
+  expect registry.audit().conflicts.size == 3
+  expect registry.prefer_over_all("**/node_modules/**")
+    == ["**/*.js", "**/*.json", "**/package.json"]
+  expect answer(registry, "node_modules/x/index.js") == "found **/node_modules/**"
+  expect answer(registry, "node_modules/x/package.json") == "found **/node_modules/**"
+  expect answer(registry, "src/a.js") == "found **/*.js"
+  expect answer(registry, "package.json") == "found **/package.json"
+  expect registry.audit().is_clean() and registry.audit().settled.size == 3
+}
+
+test "an overlap that a narrower pattern has settled gets a preference too" {
+  var registry = registry_of(["a?", "?b", "ab"])
+  expect registry.audit().is_clean()
+  expect registry.prefer_over_all("a?") == ["?b"]
+  expect registry.prefer("?b", over: "a?") fails BadPreference { reason: :circular, .. }
+}
+
+test "it's preferred over a pattern that matches just the same paths" {
+  var registry = path_registry_of([`*.{c,h}`, "*.[ch]"])
+  expect registry.prefer_over_all("*.[ch]") == [`*.{c,h}`]
+  expect answer(registry, "a.c") == "found *.[ch]"
+  expect registry.audit().is_clean()
+}
+
+test "wider and disjoint patterns get no preference, and the others get ordinary ones" {
+  var registry = registry_of_five()
+  expect registry.prefer_over_all("test_*") == ["*.h", "*.c"]
+  expect answer(registry, "test_a.c") == "found test_*"
+  expect answer(registry, "a.c") == "found *.c"
+  expect registry.prefer_over_all("test_*") == []
+  expect registry.prefer("Makefile", over: "test_*") succeeds
+  expect registry.prefer("*.c", over: "test_*") fails BadPreference { reason: :circular, .. }
+}
+
+test "a pattern that's added afterwards needs another call" {
+  var registry = registry_of_five()
+  _ = registry.prefer_over_all("test_*")
+  registry.add("*.py", 5)
+  expect answer(registry, "test_a.py") == "tied test_* *.py"
+  expect registry.prefer_over_all("test_*") == ["*.py"]
+  expect answer(registry, "test_a.py") == "found test_*"
+}
+
+test "a pattern that it's already preferred over isn't listed" {
+  var registry = registry_of_five()
+  registry.prefer("test_*", over: "*.h")
+  expect registry.prefer_over_all("test_*") == ["*.c"]
+}
+
+test "ties among the other patterns stay" {
+  var registry = registry_of(["a*", "*b*", "*c"])
+  expect registry.prefer_over_all("a*") == ["*b*", "*c"]
+  expect answer(registry, "abc") == "found a*"
+  expect answer(registry, "bc") == "tied *b* *c"
+  expect registry.audit().conflicts.map(pair => "{pair.first} {pair.second}") == ["*b* *c"]
+}
+
+test "a lone pattern is preferred over nothing, and the text has to be there" {
+  var registry = registry_of(["*.c"])
+  expect registry.prefer_over_all("*.c") == []
+  expect registry.prefer_over_all("*.[c]") fails UnknownPattern { pattern: "*.[c]" }
+}
+
+test "a narrower pattern still wins" {
+  var registry = registry_of(["test_*", "test_db*", "*.c"])
+  expect registry.prefer_over_all("test_*") == ["*.c"]
+  expect answer(registry, "test_db.c") == "found test_db*"
+  expect answer(registry, "test_a.c") == "found test_*"
+}
+
+test "a pattern that's preferred over it still wins, and so does what's narrower than that" {
+  var registry = path_registry_of(["**/*.js", "**/dist/**", "**/vendor/bin/*", "**/vendor/**"])
+  expect registry.prefer_over_all("**/vendor/**") == ["**/*.js", "**/dist/**"]
+  expect registry.prefer_over_all("**/dist/**") == ["**/*.js"]
+  expect answer(registry, "dist/vendor/a.js") == "found **/vendor/**"
+  expect answer(registry, "dist/vendor/bin/a.js") == "found **/vendor/bin/*"
+  expect answer(registry, "dist/a.js") == "found **/dist/**"
+  expect registry.audit().is_clean()
+}
+
+test "a call that would close a longer circle fails, and states none of its preferences" {
+  var registry = registry_of(["*x*", "*a*", "*b*", "*c*", "*y*"])
+  registry.prefer("*a*", over: "*b*")
+  registry.prefer("*b*", over: "*c*")
+  before = registry.audit()
+  expect registry.prefer_over_all("*c*") fails BadPreference {
+    winner: "*c*",
+    loser: "*a*",
+    reason: :circular,
+  }
+
+  expect registry.audit() == before
+
+  // The opposite preference settles that pair, and then the call goes through.
+  registry.prefer("*a*", over: "*c*")
+  expect registry.prefer_over_all("*c*") == ["*x*", "*y*"]
+}
+
+test "a call fails if the pattern couldn't be compared with another, and changes nothing" {
+  costly = "{costly_a}b*"
+  var registry = registry_of(["*y", "a*", costly, "*z"], budget: 1000)
+  before = registry.audit()
+  expect registry.prefer_over_all("a*") fails BadPreference { winner: "a*", loser, reason }
+    and (loser, reason) == (costly, :undecided)
+  expect registry.audit() == before
+  expect answer(registry, "ay") == "tied *y a*"
+}
+
+test "a call fails if it might close a circle through an undecided pair of other patterns" {
+  var registry = registry_of(["{costly_a}b*", "c*", "*z"], budget: 1000)
+  registry.prefer("{costly_a}b*", over: "c*")
+  expect registry.prefer_over_all("c*") fails BadPreference {
+    winner: "c*",
+    loser: "*z",
+    reason: :undecided,
+  }
+}
