@@ -1,7 +1,7 @@
 // Runs random additions and preferences through a Registry, and checks it on every short name
 // against a model that knows a pattern only by which of those names it matches.
 import glob
-import narrowest { Paths, Registry, Syntax, UndecidedPair }
+import narrowest { BadPreference, Paths, Registry, Syntax, UndecidedPair }
 import ../model { Piece }
 import ../path_model { Shape }
 
@@ -330,4 +330,92 @@ test "a small budget never gives a path a wrong answer, or hides a tie" (
     expect if is_decided { ids == candidates } else { candidates.all(id => ids.has(id)) }
     expect not is_clean or (is_decided and candidates.size <= 1)
   }
+}
+
+fn Model.is_known_to_beat(self, a: Size, b: Size) -> Bool {
+  @is_known_narrower(a, b) or @preferences.has((a, b))
+}
+
+// The patterns that may share a name with the winner, and neither lose to it nor win over it yet.
+fn Model.to_prefer_over(self, winner: Size) -> List<Size> {
+  @ids().filter(id => {
+    id != winner
+      and (model.share_a_name(@coverages[winner], @coverages[id]) or @undecided.has((winner, id)))
+      and not (@is_known_to_beat(winner, id) or @is_known_to_beat(id, winner))
+      and not @preferences.any(((a, b)) => b == winner and @is_known_narrower(id, a))
+  })
+}
+
+// Checks a call against the model, and against a twin that states the preferences one at a time.
+fn check_prefer_over_all<Style: Syntax>(
+  edit registry: Registry<Int, Style>,
+  edit plain: Model,
+  winner: Size,
+  tried: [Text],
+) {
+  text = copy plain.texts[winner]
+  losers = plain.to_prefer_over(winner)
+  before = copy registry
+  listed = registry.prefer_over_all(text) catch e {
+    expect e is BadPreference(refused)
+      and plain.texts.find(refused.loser) is some(loser)
+      and losers.has(loser)
+      and not plain.allows(winner, loser)
+    expect registry == before
+    return
+  }
+
+  expect listed == losers.map(id => plain.texts[id])
+  var twin = copy before
+  for loser in losers {
+    expect plain.allows(winner, loser)
+    plain.preferences.add((winner, loser))
+    twin.prefer(text, over: plain.texts[loser])
+  }
+
+  expect registry == twin
+  expect registry.prefer_over_all(text) == []
+  for at, name in tried {
+    (ids, is_decided) = offered(registry, name)
+    expect ids == [winner] or not ids.has(winner)
+    expect plain.coverages[winner][at] or (ids, is_decided) == offered(before, name)
+    expect not is_decided or ids == plain.candidates(at)
+  }
+}
+
+type Winners = List<u8> where it.size <= 3
+
+test "a pattern is preferred over all the others as in the model, at any budget" (
+  additions: Additions,
+  winners: Winners,
+) {
+  set_time_limit(120s)
+  if additions.is_empty() { return }
+  var (registry, plain) = build(additions, each(120, 250, narrowest.default_budget))
+  for winner in winners {
+    check_prefer_over_all(edit registry, edit plain, Size(winner) % plain.texts.size, names)
+  }
+}
+
+test "a path pattern is preferred over all the others as in the model, at any budget" (
+  additions: PathAdditions,
+  winners: Winners,
+) {
+  set_time_limit(120s)
+  if additions.is_empty() { return }
+  var (registry, plain) = build_paths(additions, each(500, narrowest.default_budget))
+  for winner in winners {
+    check_prefer_over_all(edit registry, edit plain, Size(winner) % plain.texts.size, paths)
+  }
+}
+
+test "a call for each pattern in turn settles a registry that had no preferences" (
+  additions: Additions,
+) {
+  var (registry, plain) = build(
+    additions.map(addition => Addition { ..addition, preference: none }),
+    narrowest.default_budget,
+  )
+  for text in plain.texts { _ = registry.prefer_over_all(text) }
+  expect registry.audit().is_clean()
 }
