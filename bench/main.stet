@@ -69,6 +69,25 @@ fn time_preferences(size: Size) {
   })
 }
 
+// A call right after each addition lets the later pattern win, so its losers have many preferences.
+fn time_preferring_over_all(title: Str, patterns: [Text]) {
+  var registry = Registry<Int, Paths>.new(), slowest = 0s, stated = 0, refused = 0
+  timed("add and prefer {patterns.size} {title}", () => {
+    for n, pattern in patterns {
+      registry.add(pattern, n)
+      start = Clock.monotonic()
+      stated += registry.prefer_over_all(pattern).size catch _ {
+        refused += 1
+        0
+      }
+
+      slowest = max(slowest, Clock.monotonic() - start)
+    }
+
+    "{stated} preferences, {refused} calls refused, slowest call {slowest}"
+  })
+}
+
 fn time_comparison(label: Str, first: Str, second: Str) {
   timed(label, () => "{narrowest.compare(first, second)}".first_bytes(20))
 }
@@ -94,6 +113,9 @@ fn time_paths() {
     ["**/a/a/a/b", "**/a/**/*b", "**"],
     ["a/".repeat(5_000_000) + "b"],
   )
+
+  time_preferring_over_all("of a build tool", List.filled_by(500, n => build_pattern(n)))
+  time_preferring_over_all("that all overlap", List.filled_by(500, n => "**/folder{n}/**"))
 
   digits = `{0,1,2,3,4,5,6,7,8,9}`.repeat(3)
   time_path_comparison("compare 1000 spellings with a star", digits, "*")

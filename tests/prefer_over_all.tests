@@ -122,3 +122,26 @@ test "a call fails if it might close a circle through an undecided pair of other
     reason: :undecided,
   }
 }
+
+// This exceeds its time limit if a call takes half a second, as it does if each loser gets a search
+// for a circle of its own.
+test "a call is quick among 500 path patterns that all overlap and have preferences" {
+  set_time_limit(120s)
+  var registry = path_registry_of([])
+  for n in 0..500 {
+    pattern = "**/{n}/**"
+    registry.add(pattern, n)
+    expect registry.prefer_over_all(pattern).size == n
+  }
+
+  expect answer(registry, "7/499/30/a") == "found **/499/**"
+  expect registry.audit().is_clean()
+
+  // This call can be repeated, since it's refused, though only at the last pattern that it checks.
+  for pattern in ["**/a/**", "**/b/**", "**/c/**"] { registry.add(pattern, 0) }
+  registry.prefer("**/a/**", over: "**/b/**")
+  registry.prefer("**/b/**", over: "**/c/**")
+  for _ in 0..300 {
+    expect registry.prefer_over_all("**/c/**") fails BadPreference { loser: "**/a/**", .. }
+  }
+}
