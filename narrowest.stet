@@ -197,6 +197,42 @@ pub fn Registry.prefer(edit self, winner: Str, over: Str) fails UnknownPattern |
 // would be refused, the call fails and changes nothing.
 pub fn Registry.prefer_over_all(edit self, winner: Str) -> List<Text>
     fails UnknownPattern | BadPreference {
+  spec before = old @ranking
+
+  claim never panics
+  claim if fails { identical(self, old self) }
+  claim identical(@entries, old @entries) and @ranking.budget == before.budget
+  claim (fails UnknownPattern) == not @ids.has(winner)
+  claim if succeeds and @ids.get(winner) is some(a) {
+    @lists_in_order(result)
+      and (every id, entry in @entries {
+        result.has(entry.pattern) == before.needs_preference(a, id)
+      })
+      and every pair: (Size, Size) {
+        @ranking.is_preferred(pair.0, pair.1)
+          == (before.is_preferred(pair.0, pair.1)
+            or (pair.0 == a and before.needs_preference(a, pair.1)))
+      }
+  }
+
+  // It succeeds just if `prefer` would accept each preference, and each is for a name that's
+  // shared.
+  claim if succeeds and @ids.get(winner) is some(a) {
+    every b in 0..@entries.size {
+      if before.needs_preference(a, b) {
+        before.refusal(a, b) is none
+          and not relation.are_disjoint(before.pattern(a), before.pattern(b))
+      }
+    }
+  }
+
+  claim if fails BadPreference { loser, reason, .. } {
+    @ids.get(winner) is some(a)
+      and @ids.get(loser) is some(b)
+      and before.needs_preference(a, b)
+      and before.refusal(a, b) == reason
+  }
+
   losers = @ranking.prefer_over_all(@id_of(winner)) catch Obstacle { loser, reason } {
     fail BadPreference { winner, loser: @entries[loser].pattern, reason }
   }
@@ -291,6 +327,15 @@ spec fn Registry.is_match_of(self, offered: Match<Value>, id: Size) -> Bool {
   id < @entries.size
     and offered.pattern == @entries[id].pattern
     and identical(offered.value, @entries[id].value)
+}
+
+// Whether these texts have all been added, and in this order.
+spec fn Registry.lists_in_order(self, texts: [Text]) -> Bool {
+  (every text in texts { @ids.has(text) }) and every j in 0..texts.size {
+    every i in 0..j {
+      @ids.get(texts[i]) is some(a) and @ids.get(texts[j]) is some(b) and a < b
+    }
+  }
 }
 
 // Whether each pair in the report belongs in the list that it's in.

@@ -18,3 +18,8 @@ pub fn prefer_path_pattern(edit registry: Registry<Int, Paths>, winner: Str, los
     fails UnknownPattern | BadPreference {
   registry.prefer(winner, over: loser)
 }
+
+pub fn prefer_path_pattern_over_all(edit registry: Registry<Int, Paths>, winner: Str) -> List<Text>
+    fails UnknownPattern | BadPreference {
+  registry.prefer_over_all(winner)
+}

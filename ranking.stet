@@ -22,6 +22,8 @@ pub type Ranking {
   claim every later, entry in @entries { entry.is_true_of(@entries[..later]) }
   // A pair is only left undecided if comparing it exceeds the budget.
   claim every later, entry in @entries { entry.has_tried(@entries[..later], @budget) }
+  // A pair that's known to be disjoint isn't recorded.
+  claim every entry in @entries { entry.omits_disjoint() }
   claim every pair in @preferences { pair.0 < @entries.size and pair.1 < @entries.size }
   // No patterns beat each other in a circle, even by containment that wasn't worked out.
   claim has_no_circle(@entries, @preferences)
@@ -69,7 +71,7 @@ pub fn Ranking.add(edit self, take pattern: Pattern) {
   @exits.push([])
   for id, other in @entries {
     invariant entry.pattern == old pattern and entry.is_true_of(@entries[..id])
-    invariant entry.has_tried(@entries[..id], @budget)
+    invariant entry.has_tried(@entries[..id], @budget) and entry.omits_disjoint()
     invariant every known, _ in entry.earlier { known < id }
     invariant @exits.size == later + 1 and keeps_exits(old @exits, @exits)
     invariant every i in 0..id {
@@ -133,7 +135,21 @@ pub fn Ranking.prefer(edit self, winner: Size, loser: Size) fails Refusal {
 // checked first, since a chain that ends at the winner never needs a link that leaves it.
 pub fn Ranking.prefer_over_all(edit self, winner: Size) -> List<Size> fails Obstacle {
   require winner < @size()
+  claim if fails { identical(self, old self) }
+  claim identical(self, Ranking { ..old self, preferences: @preferences, exits: @exits })
+  claim if succeeds {
+    is_increasing(result)
+      and (every id: Size { result.has(id) == (old self).needs_preference(winner, id) })
+      and (every id in result { (old self).refusal(winner, id) is none })
+      and (every id in result { not relation.are_disjoint(@pattern(winner), @pattern(id)) })
+      and @adds_preferences(old self, winner, result)
+  }
 
+  claim if fails Obstacle { loser, reason } {
+    @needs_preference(winner, loser) and @refusal(winner, loser) == reason
+  }
+
+  spec before = self
   losers = @needing_preference(winner)
   if @first_leading_to(losers, winner, :known) is some(loser) {
     fail Obstacle { loser, reason: :circular }
@@ -143,11 +159,33 @@ pub fn Ranking.prefer_over_all(edit self, winner: Size) -> List<Size> fails Obst
     fail Obstacle { loser, reason: :undecided }
   }
 
-  for loser in losers { @record(winner, loser) }
+  prove every id in losers { not relation.are_disjoint(@pattern(winner), @pattern(id)) } by {
+    acceptable_loser_overlaps(self, winner, id)
+  }
+
+  for done, loser in losers {
+    invariant identical(self, Ranking { ..before, preferences: @preferences, exits: @exits })
+    invariant @adds_preferences(before, winner, losers[..done])
+    invariant every id in losers { not @leads_to(id, winner, :possible) }
+
+    spec previous = self
+    @record(winner, loser)
+    prove every id in losers { not @leads_to(id, winner, :possible) } by {
+      preferring_opens_no_way_back(previous, self, winner, loser, id)
+    }
+  }
+
   losers
 }
 
 fn Ranking.record(edit self, winner: Size, loser: Size) {
+  proved require winner < @size() and loser < @size()
+  proved require @is_known_to_beat(winner, loser) or not @leads_to(loser, winner, :possible)
+  claim identical(self, Ranking { ..old self, preferences: @preferences, exits: @exits })
+  claim every pair: (Size, Size) {
+    @is_preferred(pair.0, pair.1) == (pair == (winner, loser) or (old @preferences).has(pair))
+  }
+
   spec before = self
   @preferences.add((winner, loser))
   @exits[winner].push(Stop { id: loser })
@@ -158,18 +196,56 @@ fn Ranking.record(edit self, winner: Size, loser: Size) {
 // yet.
 fn Ranking.needing_preference(self, winner: Size) -> List<Size> {
   require winner < @size()
+  claim every id: Size { result.has(id) == @needs_preference(winner, id) }
+  claim is_increasing(result)
 
-  superiors = @challengers(winner).filter(id => @is_preferred(id, winner))
+  var superiors = List<Size>()
+  for id in 0..@size() {
+    if @is_preferred(id, winner) { superiors.push(id) }
+  }
+
+  prove every id: Size { superiors.has(id) == @is_preferred(id, winner) }
   var ids = List<Size>()
   for id in 0..@size() {
+    invariant every other: Size {
+      ids.has(other) == (other < id and @needs_preference(winner, other))
+    }
+
     if id == winner or @is_known_disjoint(id, winner) { continue }
     if @is_known_to_beat(winner, id) or @is_known_to_beat(id, winner) { continue }
 
     // The winner has already lost every name of a pattern that's inside one of its superiors.
-    if not superiors.any(superior => @is_known_narrower(id, superior)) { ids.push(id) }
+    has_lost = superiors.any(superior => @is_known_narrower(id, superior))
+    prove has_lost == @is_known_to_win_over(id, winner)
+    if not has_lost { ids.push(id) }
   }
 
   ids
+}
+
+// The rule for preferring over all: which patterns get a preference.
+pub spec fn Ranking.needs_preference(self, winner: Size, id: Size) -> Bool {
+  winner < @size()
+    and id < @size()
+    and id != winner
+    and not @is_known_disjoint(id, winner)
+    and not @is_known_to_beat(winner, id)
+    and not @is_known_to_win_over(id, winner)
+}
+
+pub spec fn Ranking.is_known_to_win_over(self, a: Size, b: Size) -> Bool {
+  a < @size()
+    and b < @size()
+    and (@is_known_to_beat(a, b)
+      or any wider in 0..@size() { @is_known_narrower(a, wider) and @is_preferred(wider, b) })
+}
+
+// Whether the preferences are the earlier ones, and the winner's over each of these losers.
+pub spec fn Ranking.adds_preferences(self, before: Ranking, winner: Size, losers: [Size]) -> Bool {
+  every pair: (Size, Size) {
+    @is_preferred(pair.0, pair.1)
+      == (before.is_preferred(pair.0, pair.1) or (pair.0 == winner and losers.has(pair.1)))
+  }
 }
 
 // The rule for preferences: why one is refused, or none if it's accepted.
@@ -208,8 +284,17 @@ fn Ranking.has_chain(self, start: Size, end: Size, links: Links) -> Bool {
 }
 
 fn Ranking.first_leading_to(self, starts: [Size], end: Size, links: Links) -> Size? {
+  proved require end < @size(), every start in starts { start < @size() }
+  claim if result is some(start) { starts.has(start) and @leads_to(start, end, links) }
+  claim if result is none {
+    every start in starts { not @leads_to(start, end, links) }
+  }
+
   var seen = Set<Stop>()
-  for start in starts {
+  for done, start in starts {
+    invariant every stop in seen { @is_passed(seen, stop, end, links) }
+    invariant every i in 0..done { not @leads_to(starts[i], end, links) }
+
     if @explore(start, end, links, edit seen) { return start }
   }
 
@@ -476,6 +561,10 @@ spec fn Entry.has_tried(self, others: [Entry], budget: Size) -> Bool {
   every id, other in others {
     (@earlier.get(id) is some(:undecided)) == relation.is_too_hard(other.pattern, @pattern, budget)
   }
+}
+
+spec fn Entry.omits_disjoint(self) -> Bool {
+  every id: Size { @earlier.get(id) is not some(:disjoint) }
 }
 
 pub spec fn is_increasing(ids: [Size]) -> Bool {

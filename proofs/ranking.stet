@@ -174,6 +174,47 @@ proof fn allowed_preference_is_safe(
   }
 }
 
+// A fence that keeps a pattern from the winner has no link from the winner in it, so it still
+// holds.
+proof fn preferring_opens_no_way_back(
+  before: Ranking,
+  after: Ranking,
+  winner: Size,
+  loser: Size,
+  start: Size,
+) {
+  require identical(after.entries, before.entries)
+  require every pair: (Size, Size) {
+    after.is_preferred(pair.0, pair.1) == (pair == (winner, loser) or before.preferences.has(pair))
+  }
+
+  require not before.leads_to(start, winner, :possible)
+  claim not after.leads_to(start, winner, :possible)
+
+  prove every stops: List<Stop> {
+    if before.fences_in(stops, start, :possible) and not stops_at(stops, winner) {
+      after.fences_in(stops, start, :possible)
+    }
+  }
+}
+
+// An undecided pair is a chain by itself, so these two were compared.
+proof fn acceptable_loser_overlaps(ranking: Ranking, winner: Size, loser: Size) {
+  require ranking.needs_preference(winner, loser) and not ranking.leads_to(loser, winner, :possible)
+  claim not relation.are_disjoint(ranking.pattern(winner), ranking.pattern(loser))
+
+  prove not ranking.is_link(
+    Stop { id: loser },
+    Stop { id: winner, is_by_containment: true },
+    :possible,
+  )
+  prove not ranking.is_undecided(loser, winner)
+
+  if ranking.relation(min(winner, loser), max(winner, loser)) is some(found) {
+    prove found is not :disjoint
+  }
+}
+
 proof fn beating_is_noticed(ranking: Ranking, a: Size, b: Size, name: List<Char>) {
   require a < ranking.size() and b < ranking.size()
   require ranking.pattern(a).accepts(name) and ranking.pattern(b).accepts(name)
