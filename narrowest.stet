@@ -186,6 +186,8 @@ pub fn Registry.prefer(edit self, winner: Str, over: Str) fails UnknownPattern |
     }
   }
 
+  claim @ranking.keeps_settled(old @ranking)
+
   @ranking.prefer(@id_of(winner), @id_of(over)) catch Refusal(reason) {
     fail BadPreference { winner, loser: over, reason }
   }
@@ -231,6 +233,15 @@ pub fn Registry.prefer_over_all(edit self, winner: Str) -> List<Text>
       and @ids.get(loser) is some(b)
       and before.needs_preference(a, b)
       and before.refusal(a, b) == reason
+  }
+
+  // The winner ties with nothing, and the names that it doesn't match are left alone.
+  claim if succeeds and @ids.get(winner) is some(a) { @ranking.is_settled(a) }
+  claim @ranking.keeps_settled(before)
+  claim if @ids.get(winner) is some(a) {
+    every name: List<Char> {
+      before.pattern(a).accepts(name) or @ranking.choose(name) == before.choose(name)
+    }
   }
 
   losers = @ranking.prefer_over_all(@id_of(winner)) catch Obstacle { loser, reason } {

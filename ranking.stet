@@ -122,6 +122,9 @@ pub fn Ranking.prefer(edit self, winner: Size, loser: Size) fails Refusal {
     some(:undecided) => fails :undecided
   }
 
+  claim @keeps_settled(old self)
+
+  spec before = self
   if @is_preferred(winner, loser) { return }
   if not @is_known_narrower(winner, loser) {
     if @has_chain(loser, winner, :known) { fail :circular }
@@ -129,6 +132,7 @@ pub fn Ranking.prefer(edit self, winner: Size, loser: Size) fails Refusal {
   }
 
   @record(winner, loser)
+  proof more_preferences_keep_settled(before, self)
 }
 
 // States a preference over each pattern that needs one, and returns those patterns. They can all be
@@ -147,6 +151,12 @@ pub fn Ranking.prefer_over_all(edit self, winner: Size) -> List<Size> fails Obst
 
   claim if fails Obstacle { loser, reason } {
     @needs_preference(winner, loser) and @refusal(winner, loser) == reason
+  }
+
+  claim if succeeds { @is_settled(winner) }
+  claim @keeps_settled(old self)
+  claim every name: List<Char> {
+    @pattern(winner).accepts(name) or @choose(name) == (old self).choose(name)
   }
 
   spec before = self
@@ -173,6 +183,18 @@ pub fn Ranking.prefer_over_all(edit self, winner: Size) -> List<Size> fails Obst
     prove every id in losers { not @leads_to(id, winner, :possible) } by {
       preferring_opens_no_way_back(previous, self, winner, loser, id)
     }
+  }
+
+  proof more_preferences_keep_settled(before, self)
+  prove every id in 0..@size() { not @needs_preference(winner, id) } by {
+    more_preferences_add_no_need(before, self, winner, id)
+    prove if losers.has(id) { @is_preferred(winner, id) }
+  }
+
+  prove every name: List<Char> {
+    if not @pattern(winner).accepts(name) { @choose(name) == before.choose(name) }
+  } by {
+    other_names_keep_their_choice(before, self, winner, name)
   }
 
   losers
@@ -238,6 +260,17 @@ pub spec fn Ranking.is_known_to_win_over(self, a: Size, b: Size) -> Bool {
     and b < @size()
     and (@is_known_to_beat(a, b)
       or any wider in 0..@size() { @is_known_narrower(a, wider) and @is_preferred(wider, b) })
+}
+
+// Whether this pattern has nothing left to be preferred over.
+pub spec fn Ranking.is_settled(self, winner: Size) -> Bool {
+  winner < @size() and every id in 0..@size() { not @needs_preference(winner, id) }
+}
+
+pub spec fn Ranking.keeps_settled(self, before: Ranking) -> Bool {
+  every id in 0..before.size() {
+    if before.is_settled(id) { @is_settled(id) }
+  }
 }
 
 // Whether the preferences are the earlier ones, and the winner's over each of these losers.
@@ -437,6 +470,20 @@ pub spec fn Ranking.is_candidate(self, id: Size, name: [Char]) -> Bool {
     and every other in 0..@size() { not (@pattern(other).accepts(name) and @beats(other, id)) }
 }
 
+// A leader matches the name, and nothing that's known to beat it does.
+spec fn Ranking.is_leader(self, id: Size, name: [Char]) -> Bool {
+  id < @size() and @pattern(id).accepts(name) and every other in 0..@size() {
+    not (@pattern(other).accepts(name) and @is_known_to_beat(other, id))
+  }
+}
+
+spec fn Ranking.is_doubtful(self, name: [Char]) -> Bool {
+  any id in 0..@size() {
+    @is_leader(id, name)
+      and any other in 0..@size() { @pattern(other).accepts(name) and @is_undecided(other, id) }
+  }
+}
+
 pub fn Ranking.choose(self, name: [Char]) -> Choice {
   claim (result is :unmatched) == every id in 0..@size() { not @pattern(id).accepts(name) }
   claim if result is :found(winner) {
@@ -475,6 +522,16 @@ pub fn Ranking.choose(self, name: [Char]) -> Choice {
         not (@pattern(other).accepts(name) and @is_known_to_beat(other, id))
       }
     }
+  }
+
+  // Even when it's undecided, the answer only depends on the patterns that match.
+  claim if result is :found(winner) {
+    every id: Size { @is_leader(id, name) == (id == winner) }
+  }
+
+  claim if result is :tied(ids) | :undecided(ids) {
+    (every id: Size { @is_leader(id, name) == ids.has(id) })
+      and (result is :undecided(_)) == @is_doubtful(name)
   }
 
   matches = @matching(name)

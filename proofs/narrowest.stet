@@ -73,3 +73,20 @@ pub proof fn every_example_is_a_path(registry: Registry<Int, Paths>) {
       }
   }
 }
+
+// `prefer_over_all` leaves its pattern settled, and later preferences keep it so.
+pub proof fn settled_pattern_is_never_in_a_tie<Style: Syntax>(
+  registry: Registry<Int, Style>,
+  winner: Str,
+  name: Str,
+) {
+  claim if registry.ids.get(winner) is some(id)
+      and registry.ranking.is_settled(id)
+      and registry.lookup(name) returns answer {
+    answer is :found(_) or not offers(answer, winner)
+  }
+
+  if registry.ids.get(winner) is some(id) and registry.ranking.is_settled(id) {
+    ranking.settled_pattern_never_ties(registry.ranking, id, name.char_list())
+  }
+}

@@ -221,3 +221,89 @@ proof fn beating_is_noticed(ranking: Ranking, a: Size, b: Size, name: List<Char>
   claim not ranking.is_known_disjoint(a, b)
   claim if ranking.beats(a, b) { ranking.may_beat(a, b) }
 }
+
+proof fn more_preferences_add_no_need(before: Ranking, after: Ranking, winner: Size, id: Size) {
+  require identical(after.entries, before.entries) and winner < before.size() and id < before.size()
+  require every pair: (Size, Size) {
+    if before.is_preferred(pair.0, pair.1) { after.is_preferred(pair.0, pair.1) }
+  }
+
+  claim if after.needs_preference(winner, id) { before.needs_preference(winner, id) }
+
+  prove every wider in 0..before.size() {
+    if before.is_known_narrower(id, wider) and before.is_preferred(wider, winner) {
+      after.is_known_narrower(id, wider) and after.is_preferred(wider, winner)
+    }
+  }
+}
+
+proof fn more_preferences_keep_settled(before: Ranking, after: Ranking) {
+  require identical(after.entries, before.entries)
+  require every pair: (Size, Size) {
+    if before.is_preferred(pair.0, pair.1) { after.is_preferred(pair.0, pair.1) }
+  }
+
+  claim after.keeps_settled(before)
+
+  prove every winner in 0..before.size() {
+    every id in 0..before.size() {
+      if after.needs_preference(winner, id) { before.needs_preference(winner, id) }
+    }
+  } by {
+    more_preferences_add_no_need(before, after, winner, id)
+  }
+}
+
+proof fn settled_leader_is_alone(ranking: Ranking, winner: Size, other: Size, name: List<Char>) {
+  require ranking.is_settled(winner)
+  require ranking.is_leader(winner, name) and ranking.is_leader(other, name)
+  claim other == winner
+
+  prove not ranking.needs_preference(winner, other)
+
+  beating_is_noticed(ranking, other, winner, name)
+}
+
+pub proof fn settled_pattern_never_ties(ranking: Ranking, winner: Size, name: List<Char>) {
+  require ranking.is_settled(winner)
+  claim if ranking.choose(name) is :tied(ids) | :undecided(ids) { not ids.has(winner) }
+
+  if ranking.choose(name) is :tied(ids) | :undecided(ids) and ids.has(winner) {
+    settled_leader_is_alone(ranking, winner, ids[0], name)
+    settled_leader_is_alone(ranking, winner, ids[1], name)
+  }
+}
+
+proof fn other_names_keep_their_choice(
+  before: Ranking,
+  after: Ranking,
+  winner: Size,
+  name: List<Char>,
+) {
+  require identical(after.entries, before.entries) and winner < before.size()
+  require not before.pattern(winner).accepts(name)
+  require every pair: (Size, Size) {
+    pair.0 == winner or after.is_preferred(pair.0, pair.1) == before.is_preferred(pair.0, pair.1)
+  }
+
+  claim after.choose(name) == before.choose(name)
+
+  prove every id: Size { after.is_leader(id, name) == before.is_leader(id, name) }
+  prove after.is_doubtful(name) == before.is_doubtful(name)
+
+  prove (after.choose(name) is :unmatched) == (before.choose(name) is :unmatched)
+
+  if before.choose(name) is :found(id) {
+    prove after.is_leader(id, name)
+    if after.choose(name) is :tied(ids) | :undecided(ids) {
+      prove before.is_leader(ids[0], name) and before.is_leader(ids[1], name)
+    }
+  }
+
+  if before.choose(name) is :tied(ids) | :undecided(ids) {
+    prove before.is_leader(ids[0], name) and before.is_leader(ids[1], name)
+    if after.choose(name) is :tied(others) | :undecided(others) {
+      same_members_sorted(ids, others, (a, b) => a < b)
+    }
+  }
+}
