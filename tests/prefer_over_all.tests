@@ -123,6 +123,15 @@ test "a call fails if it might close a circle through an undecided pair of other
   }
 }
 
+test "a failure names the earliest pattern that closes a circle, ahead of any that only might" {
+  var registry = registry_of(["{costly_a}*", "*a*", "*b*", "*c*", "*d*"], budget: 1000)
+  registry.prefer("*b*", over: "*c*")
+  registry.prefer("*a*", over: "*c*")
+  registry.prefer("*c*", over: "*d*")
+  expect registry.prefer("*d*", over: "{costly_a}*") fails BadPreference { reason: :undecided, .. }
+  expect registry.prefer_over_all("*d*") fails BadPreference { loser: "*a*", reason: :circular, .. }
+}
+
 // This exceeds its time limit if a call takes half a second, as it does if each loser gets a search
 // for a circle of its own.
 test "a call is quick among 500 path patterns that all overlap and have preferences" {
