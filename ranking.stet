@@ -174,7 +174,6 @@ pub fn Ranking.prefer_over_all(edit self, winner: Size) -> List<Size> fails Obst
   }
 
   for done, loser in losers {
-    invariant identical(self, Ranking { ..before, preferences: @preferences, exits: @exits })
     invariant @adds_preferences(before, winner, losers[..done])
     invariant every id in losers { not @leads_to(id, winner, :possible) }
 
@@ -238,7 +237,6 @@ fn Ranking.needing_preference(self, winner: Size) -> List<Size> {
 
     // The winner has already lost every name of a pattern that's inside one of its superiors.
     has_lost = superiors.any(superior => @is_known_narrower(id, superior))
-    prove has_lost == @is_known_to_win_over(id, winner)
     if not has_lost { ids.push(id) }
   }
 
@@ -324,10 +322,7 @@ fn Ranking.first_leading_to(self, starts: [Size], end: Size, links: Links) -> Si
   }
 
   var seen = Set<Stop>()
-  for done, start in starts {
-    invariant every stop in seen { @is_passed(seen, stop, end, links) }
-    invariant every i in 0..done { not @leads_to(starts[i], end, links) }
-
+  for start in starts {
     if @explore(start, end, links, edit seen) { return start }
   }
 

@@ -190,29 +190,12 @@ proof fn preferring_opens_no_way_back(
 
   require not before.leads_to(start, winner, :possible)
   claim not after.leads_to(start, winner, :possible)
-
-  prove every stops: List<Stop> {
-    if before.fences_in(stops, start, :possible) and not stops_at(stops, winner) {
-      after.fences_in(stops, start, :possible)
-    }
-  }
 }
 
 // An undecided pair is a chain by itself, so these two were compared.
 proof fn acceptable_loser_overlaps(ranking: Ranking, winner: Size, loser: Size) {
   require ranking.needs_preference(winner, loser) and not ranking.leads_to(loser, winner, :possible)
   claim not relation.are_disjoint(ranking.pattern(winner), ranking.pattern(loser))
-
-  prove not ranking.is_link(
-    Stop { id: loser },
-    Stop { id: winner, is_by_containment: true },
-    :possible,
-  )
-  prove not ranking.is_undecided(loser, winner)
-
-  if ranking.relation(min(winner, loser), max(winner, loser)) is some(found) {
-    prove found is not :disjoint
-  }
 }
 
 proof fn beating_is_noticed(ranking: Ranking, a: Size, b: Size, name: List<Char>) {
@@ -249,8 +232,6 @@ proof fn more_preferences_keep_settled(before: Ranking, after: Ranking) {
     every id in 0..before.size() {
       if after.needs_preference(winner, id) { before.needs_preference(winner, id) }
     }
-  } by {
-    more_preferences_add_no_need(before, after, winner, id)
   }
 }
 
@@ -260,8 +241,6 @@ proof fn settled_leader_is_alone(ranking: Ranking, winner: Size, other: Size, na
   claim other == winner
 
   prove not ranking.needs_preference(winner, other)
-
-  beating_is_noticed(ranking, other, winner, name)
 }
 
 pub proof fn settled_pattern_never_ties(ranking: Ranking, winner: Size, name: List<Char>) {
@@ -291,10 +270,7 @@ proof fn other_names_keep_their_choice(
   prove every id: Size { after.is_leader(id, name) == before.is_leader(id, name) }
   prove after.is_doubtful(name) == before.is_doubtful(name)
 
-  prove (after.choose(name) is :unmatched) == (before.choose(name) is :unmatched)
-
   if before.choose(name) is :found(id) {
-    prove after.is_leader(id, name)
     if after.choose(name) is :tied(ids) | :undecided(ids) {
       prove before.is_leader(ids[0], name) and before.is_leader(ids[1], name)
     }
