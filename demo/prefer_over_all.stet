@@ -7,9 +7,10 @@ fn main() {
   rules.add("**/*.json", "format")
   rules.add("**/node_modules/**", "ignore")
 
-  // Prints: **/*.js and **/*.json
+  // Prints: **/*.js and **/*.json, and then that no path can tie
   losers = rules.prefer_over_all("**/node_modules/**")
   Console.print(losers.join(" and "))
+  if rules.audit().is_clean() { Console.print("No path can tie now.") }
 
   // Prints: ignore
   if rules.lookup("node_modules/x/index.js") is :found(winner) { Console.print(winner.value) }

@@ -4,5 +4,6 @@ test "the demo prints what its comments say" {
   var stdout = FakeStdout.new()
   code = with Console = edit stdout, Log = FakeLog.new() { main() }
   expect code == 0
-  expect stdout.out.utf8_lossy().lines() == ["**/*.js and **/*.json", "ignore"]
+  expect stdout.out.utf8_lossy().lines()
+    == ["**/*.js and **/*.json", "No path can tie now.", "ignore"]
 }
