@@ -52,3 +52,58 @@ README.md or NOTES.md allows each of these, but it could hurt a user.
    doesn't match `src/a`, `f{1..3}` doesn't match `f2`, and `*.@(js|ts)` doesn't match `a.js`.
 6. **`public/**` matches `public/../secret`,** since nothing is normalized. That matters if a lookup
    decides who may read a file.
+
+## 2027-01-07, of e7b6d4c
+No wrong match, wrong ranking or panic was found. There are two bugs, both with braces in path
+patterns. The code hasn't changed since the review above, so its findings stand too.
+
+### What was tried
+All of it went through separate programs that import the package.
+- 126,000 random texts as name or path patterns, mixing nested braces, sets, backslashes, `**`, NUL
+  and emoji. Refusals, and 1.1 million lookups of names built from the patterns, all agreed with an
+  independent translation to regular expressions. Some mistakes' messages were checked by hand.
+- 60,000 random tables of up to 14 patterns, with `prefer_over_all` for each in a random order. No
+  call failed, and no conflict was left.
+- Braces that list 6 to 40 folders or extensions, and names with hashes of 8 to 64 characters.
+- Tables of 25 to 500 patterns that overlap and nest, audited with no preferences and when partly
+  settled, and one of 20,000 exact paths, which took 17 s to add.
+- README.md's three examples, a registry that's copied and then changed, lookups from 64 tasks, and
+  a value that can't be copied.
+
+### Bugs
+1. **Two patterns of 31 spellings each can't be compared within the default budget.**
+   - Input: add the path patterns `**/F/**` and `**/F/**/*.js`, and look up `dist/a.js`. F is this
+     list of folders to ignore, without its line breaks:
+     ```
+     {node_modules,dist,build,out,coverage,vendor,target,tmp,temp,bin,obj,.git,.svn,.hg,.cache,
+     .next,.nuxt,.venv,venv,__pycache__,.idea,.vscode,.gradle,.tox,.mypy_cache,.pytest_cache,
+     bower_components,Pods,third_party,generated,logs}
+     ```
+   - Right: it finds the second, which is narrower. README.md says "A few dozen spellings each fit
+     the default easily".
+   - Seen: the lookup is `:undecided`, and so is the pair in the audit. Preferring the second over
+     the first is refused, and `prefer_over_all` fails for both. Adding the two took 4 ms, where
+     README.md says that the default lasts some 50 ms. With twice the budget, all of it is right.
+     Without `logs` the pair is decided.
+2. **Adding and auditing 500 path patterns can take from half a minute to over a minute.** It's the
+   lesser bug, since it needs a table in which most pairs overlap.
+   - Input: for each N from 0 to 165, add `**/moduleN/**`, `**/moduleN/**/*.{js,jsx,ts,tsx}` and
+     `**/moduleN/**/*.{test,spec}.{js,jsx,ts,tsx}`. Then audit.
+   - Right: seconds. The ticket for path patterns (26197cd) asks for 500 everyday ones to be added
+     and audited "in a few seconds". README.md's benchmark gives 5 s if every pair overlaps, and
+     that table took 4 s here.
+   - Seen: 7 s to add them, and 27 s for each audit. A random table of 500 like
+     `**/{dist,out}/**/*.{js,css}`, with up to six alternatives in a group, took 43 s to audit and
+     left 907 pairs undecided. After `prefer_over_all` for its first 50, that was 92 s and 7,536.
+
+### For the owner to decide
+README.md or NOTES.md allows each of these, but it could hurt a user.
+1. **Four name patterns can be too much for the audit's default budget.** Add `*.js`, `*.*.*`,
+   `*.*.js` and `*.????????????????.js`, for a bundle with a hash of 16 characters. The first two
+   are listed as undecided, so the audit isn't clean, though the third takes every name that they
+   share. A hash of 32 is still undecided with ten times the budget, and one of 64 with a hundred
+   times. As path patterns after `**/`, they all fit the default.
+2. **A file's own path may not match it, and no call escapes one.** Add `app/**` and Next.js's
+   `app/[id]/page.tsx`. That very path finds `app/**`, and `app/d/page.tsx` finds the second.
+3. **A class with one pair of brackets is accepted as a set.** `[[:digit:]]` is refused, but the
+   commoner slip `f[:digit:]` matches `fd` and not `f1`.
