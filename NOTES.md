@@ -1,12 +1,7 @@
 # Notes
 
 ## Open questions
-- **What should `prefer_over_all` do about a pattern that already wins over mine?** It can't be
-  preferred over that one (rules 1 and 7). We leave that pattern alone and go on with the others, so
-  that I can call it for one pattern after another, most important first. The alternative is to
-  fail, at least if it wins by a preference that I stated.
-- **And if another of its preferences would be refused,** for a longer circle or an undecided pair?
-  The whole call fails, since leaving that one out could leave a tie (rule 12).
+None.
 
 ## Rules that must always hold
 1. A pattern always beats one that strictly contains it, whatever their lengths, the order in which
@@ -61,8 +56,10 @@ When I prefer a pattern over all the others, with either kind of pattern:
   calls their overlap a conflict or settled. A pattern that's added afterwards gets none.
 - It returns the patterns that mine was newly preferred over, in the order they were added. One that
   mine already beats isn't listed.
-- A pattern that already wins over mine keeps winning, and isn't listed. That's one that is narrower,
-  is preferred over mine, or is narrower than one that's preferred over mine.
+- A pattern that already wins over mine is skipped: it keeps winning, and isn't listed. That's one
+  that is narrower, is preferred over mine, or is narrower than one that's preferred over mine.
+- If any other preference would be refused, for a longer circle or an undecided pair, the whole call
+  fails.
 - Any other pattern that couldn't be compared with mine may share a name with it, so the call fails.
 - If several preferences would be refused, the failure names the earliest pattern that's known to
   close a circle, or else the earliest that might.
