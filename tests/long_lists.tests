@@ -8,6 +8,20 @@ const ignored: List<Text> = words_of("""
   Pods third_party generated logs
   """)
 
+const all_ignored: List<Text> = ignored + words_of("""
+  .terraform .parcel-cache .svelte-kit .turbo .yarn jspm_packages DerivedData Carthage htmlcov .eggs
+  cmake-build-debug cmake-build-release site-packages .ruff_cache .ipynb_checkpoints .docusaurus
+  storybook-static
+  """)
+
+const sources: List<Text> = words_of("""
+  components containers controllers services models views helpers utilities middleware migrations
+  fixtures hooks layouts pages routes schemas scripts stores styles templates themes types widgets
+  validators workers adapters actions assets commands config constants contexts decorators entities
+  directives events features filters guards handlers interfaces jobs locales modules plugins
+  providers reducers repositories
+  """)
+
 fn words_of(text: Str) -> List<Text> { text.words().map(word => copy word) }
 
 fn in_braces(words: [Text]) -> Text { "\{{words.join(",")}}" }
@@ -39,4 +53,42 @@ test "lists of four dozen folders are compared, unless the budget is too small" 
   for (first, second) in [(scripts, folders), (scripts, tests), (folders, reversed)] {
     expect compare_paths(first, second, budget: 10) == :undecided
   }
+}
+
+// The ways in which people use a list, which goes in place of the @.
+const layouts: List<Text> = words_of("""
+  @/** **/@/** **/@/**/*.js **/@/**/test_* **/@/**/[!.]* **/@/* **/@/*/index.* **/@ **/@.* **/*.@
+  **/*@* packages/*/src/main/@/** **/src/**/@/*.[jt]s **/[a-z]*/@/[A-Z]*
+  """)
+
+fn without_example(relation: Relation) -> Relation {
+  match relation {
+    :equivalent(_) => :equivalent("")
+    :overlapping(_) => :overlapping("")
+    else => relation
+  }
+}
+
+fn relate(first: Str, first_list: [Text], second: Str, second_list: [Text]) -> Relation {
+  without_example(
+    compare_paths(
+      first.replace("@", in_braces(first_list)),
+      second.replace("@", in_braces(second_list)),
+    )
+  )
+}
+
+// Some words are part of others, or start with a capital, so the short lists have those kinds too.
+const few_ignored: List<Text> = ["venv", ".venv", "temp", "Pods"]
+const few_sources: List<Text> = ["templates", "hooks"]
+
+test "everyday patterns compare the same with four dozen alternatives as with a few" {
+  set_time_limit(120s)
+  expect all_ignored.size == 48 and sources.size == 48
+  at = each(0..layouts.size)
+  (first, second) = (layouts[at], layouts[each(0..=at)])
+  (list, few) = if each(true, false) { (all_ignored, few_ignored) } else { (sources, few_sources) }
+  expected = relate(first, few_ignored, second, few)
+  expect expected != :undecided
+  expect (first, second, relate(first, all_ignored, second, list)) == (first, second, expected)
 }
