@@ -98,7 +98,7 @@ pub fn find_example(a: Pattern, b: Pattern, excluded: [Spelling], edit budget: B
 
   claim fails == Budget.spend failed OverBudget
 
-  // One spelling is enough for each of the two, but the excluded ones are searched all together.
+  // One spelling is enough for each of the two, but a name has to escape all of the excluded ones.
   for first in a.spellings() {
     for second in b.spellings() {
       if find_name(Query { first, second, excluded }, edit budget) is some(name) {
@@ -144,7 +144,33 @@ fn find_name(query: Query, edit budget: Budget) -> List<Char>? fails OverBudget 
     if not plainly_differ(query.second, spelling, edit budget) { excluded.push(spelling) }
   }
 
-  Query { ..query, excluded }.find_name(edit budget)
+  find_name_by_trial(Query { ..query, excluded }, edit budget)
+}
+
+// Each trial is a new search, so if it takes more than this, one past all of the spellings is
+// cheaper.
+const max_trials = 32
+
+// A search past many spellings costs the square of their number, though one of them often takes
+// every name. So a spelling is only brought in once it has taken a name that was tried.
+fn find_name_by_trial(query: Query, edit budget: Budget) -> List<Char>? fails OverBudget {
+  claim if succeeds and result is some(name) { query.wants(name) }
+  claim if succeeds and result is none {
+    every name: List<Char> { not query.wants(name) }
+  }
+
+  claim fails == Budget.spend failed OverBudget
+
+  if query.excluded.size <= 1 { return query.find_name(edit budget) }
+  var takers = List<Spelling>()
+  for _ in 0..max_trials {
+    invariant every taker in takers { query.excluded.has(taker) }
+
+    tried = try Query { ..query, excluded: takers }.find_name(edit budget)
+    takers.push(find_taker(query.excluded, tried, edit budget) else return tried)
+  }
+
+  query.find_name(edit budget)
 }
 
 // A test here takes a small part of the time that one does in a search.
@@ -158,6 +184,22 @@ fn plainly_differ(a: Spelling, b: Spelling, edit budget: Budget) -> Bool fails O
 
   budget.spend(1 + (a.weight() + b.weight()) / quick_tests_per_unit)
   a.differs_at_an_end(b)
+}
+
+fn find_taker(spellings: [Spelling], name: [Char], edit budget: Budget) -> read Spelling?
+    fails OverBudget {
+  from spellings
+  claim if succeeds and result is some(taker) { spellings.has(taker) }
+  claim if succeeds and result is none {
+    every spelling in spellings { not spelling.accepts(name) }
+  }
+
+  for spelling in spellings {
+    budget.spend(1 + name.size * spelling.weight() / quick_tests_per_unit)
+    if spelling.matches(name) { return spelling }
+  }
+
+  none
 }
 
 fn text_of(chars: [Char]) -> Text {

@@ -133,3 +133,11 @@ test "one budget covers all of the spellings, even those that plainly differ" {
   expect compare(few, many, 1000) == :disjoint
   expect compare(few, many, 999) == :undecided
 }
+
+test "spellings that are too many to bring in one at a time still contain together" {
+  pairs = syntax.parse_path(`{0,1,2,3,4,5,6,7,8,9}`.repeat(2))
+  expect compare(union_of(["[0-9][0-9]"]), pairs, 1_000_000) == :equivalent("00")
+
+  all_but_last = Pattern.several(pairs.spellings().filter(one => not one.matches(['9', '9'])))
+  expect compare(union_of(["[0-9][0-9]"]), all_but_last, 1_000_000) == :wider
+}
