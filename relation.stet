@@ -1,5 +1,6 @@
 // Compares the names that two patterns match.
 import ./budget { Budget, OverBudget }
+import ./meeting { may_meet }
 import ./pattern { Pattern }
 import ./search { Query }
 import ./spelling { Spelling, star_accepts_everything }
@@ -133,6 +134,7 @@ fn find_name(query: Query, edit budget: Budget) -> List<Char>? fails OverBudget 
   // Name patterns have one spelling each, and only get here if they don't plainly differ.
   if not query.first.is_path { return query.find_name(edit budget) }
   if plainly_differ(query.first, query.second, edit budget) { return none }
+  if query.second.is_path and not may_meet(query.first, query.second, edit budget) { return none }
   var excluded = List<Spelling>()
   for done, spelling in query.excluded {
     invariant every name: List<Char> {

@@ -73,6 +73,16 @@ pub fn Spelling.next_range(self, position: Position, char: Char) -> (Size, Size)
   )
 }
 
+// The same in a path, for a slash or for all of the other characters together.
+pub fn Spelling.next_range_for(self, position: Position, is_slash: Bool) -> (Size, Size) {
+  if is_slash { return @next_range(position, '/') }
+  at = position.at
+  may_take = @steps.get(at) is some(step)
+    and step.chars is not :literal('/')
+    and (step.gap is not :folders or position.starts_segment)
+  (if @has_star(at) { at } else { at + 1 }, if may_take { at + 2 } else { at + 1 })
+}
+
 // The definition of a match, on which all of the package's claims rest.
 pub spec fn Spelling.accepts_from(self, position: Position, name: [Char]) -> Bool {
   decreases name.size
@@ -87,6 +97,14 @@ pub spec fn Spelling.accepts_from(self, position: Position, name: [Char]) -> Boo
 pub spec fn Spelling.accepts_after(self, position: Position, char: Char, rest: [Char]) -> Bool {
   (@skips(position, char) and @accepts_from(@after(char, position.at), rest))
     or (@takes(position, char) and @accepts_from(@after(char, position.at + 1), rest))
+}
+
+// Where the first character of an accepted name leads, in one of the ways to match it.
+pub spec fn Spelling.next_at(self, position: Position, name: [Char]) -> Size {
+  is_step = not name.is_empty()
+    and @takes(position, name[0])
+    and @accepts_from(@after(name[0], position.at + 1), name[1..])
+  if is_step { position.at + 1 } else { position.at }
 }
 
 // Whether two characters lead to the same positions.
