@@ -99,3 +99,25 @@ test "the default budget decides all that's asked of elaborate real patterns" {
   report = registry_of(patterns.map(pattern => pattern[..])).audit()
   expect report.undecided == []
 }
+
+test "a pattern for hashes doesn't hide that another pattern settles a pair" {
+  bundle = "*.{"?".repeat(16)}.js"
+  registry = registry_of(["*.js", "*.*.*", "*.*.js", bundle])
+  expect answer(registry, "app.0123456789abcdef.js") == "found {bundle}"
+  expect answer(registry, "app.min.js") == "found *.*.js"
+
+  hashed = "*.{"?".repeat(each(16, 32, 64))}.js"
+  overlap = Overlap { first: "*.js", second: "*.*.*", example: "..js" }
+  expect registry_of(["*.js", "*.*.*", "*.*.js", hashed]).audit() == Audit { settled: [overlap] }
+  expect registry_of(["*.js", "*.*.*", hashed]).audit() == Audit { conflicts: [overlap] }
+}
+
+test "a thousand extensions don't hide a conflict between two wider patterns" {
+  extensions = List.filled_by(1000, n => "*.ext{n}")
+  registry = registry_of(extensions.map(pattern => pattern[..]) + ["*.*", "*test*", ".*", "test*"])
+  report = registry.audit()
+  expect (report.conflicts.size, report.settled, report.undecided) == (3003, [], [])
+  conflict =
+    try report.conflicts.first_where(pair => (pair.first, pair.second) == ("*.*", "*test*"))
+  expect answer(registry, conflict.example) == "tied *.* *test*"
+}
