@@ -209,40 +209,13 @@ fn judge_overlap(
   :conflict(tie)
 }
 
+// Each trial searches the pair's spellings anew, and few pairs need more than this.
+const max_rivals_tried = 4
+
 // Returns a name that both patterns match and no rival does. The example that's known usually is
-// one.
+// one. A pair can have hundreds of rivals that don't matter, so each is only brought in once it has
+// taken a name that was tried.
 fn find_free_name(
-  ranking: Ranking,
-  first: Size,
-  second: Size,
-  rivals: [Size],
-  example: Str,
-  edit budget: Budget,
-) -> Text? fails OverBudget {
-  proved require first < second < ranking.size(), every id in rivals { id < ranking.size() }
-  proved require is_example(example, ranking.pattern(first), ranking.pattern(second))
-  claim if succeeds and result is some(name) {
-    is_free(ranking, first, second, rivals, name.chars.remaining())
-  }
-
-  claim if succeeds and result is none {
-    every name: List<Char> { not is_free(ranking, first, second, rivals, name) }
-  }
-
-  if rivals.is_empty() { return example }
-  if ranking.pattern(first).is_path() {
-    return find_free_path(ranking, first, second, rivals, example, edit budget)
-  }
-
-  chars = example.char_list()
-  if not rivals.any(id => ranking.pattern(id).matches(chars)) { return example }
-  excluded = rivals.flat_map(id => copy ranking.pattern(id).spellings())
-  relation.find_example(ranking.pattern(first), ranking.pattern(second), excluded, edit budget)
-}
-
-// A table of paths can have hundreds of rivals for one pair, and a search past all of them would
-// exceed its budget. So a rival is only brought in once it has taken a path that was tried.
-fn find_free_path(
   ranking: Ranking,
   first: Size,
   second: Size,
@@ -262,17 +235,22 @@ fn find_free_path(
 
   claim fails == Budget.spend failed OverBudget
 
+  if rivals.is_empty() { return example }
   (a, b) = (ranking.pattern(first), ranking.pattern(second))
-  var path: Text = example, excluded = List<Spelling>()
-  loop {
-    invariant is_example(path, a, b)
+  var tried: Text = example, excluded = List<Spelling>()
+  for trials in 0..=max_rivals_tried {
+    invariant is_example(tried, a, b)
     invariant every name: List<Char> {
       if is_free(ranking, first, second, rivals, name) { relation.is_wanted(a, b, excluded, name) }
     }
 
-    chars = path.char_list()
-    taker = rivals.first_where(id => ranking.pattern(id).matches(chars)) else return path
+    chars = tried.char_list()
+    taker = rivals.first_where(id => ranking.pattern(id).matches(chars)) else return tried
+    if trials == max_rivals_tried { break }
     excluded.extend(ranking.pattern(taker).spellings())
-    path = try relation.find_example(a, b, excluded, edit budget)
+    tried = try relation.find_example(a, b, excluded, edit budget)
   }
+
+  all = rivals.flat_map(id => copy ranking.pattern(id).spellings())
+  relation.find_example(a, b, all, edit budget)
 }

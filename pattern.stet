@@ -12,8 +12,6 @@ pub fn Pattern.spellings(self) -> [Spelling] {
   }
 }
 
-pub fn Pattern.is_path(self) -> Bool { @spellings().any(one => one.is_path) }
-
 pub spec fn Pattern.accepts(self, name: [Char]) -> Bool {
   any spelling in @spellings() { spelling.accepts(name) }
 }

@@ -131,10 +131,9 @@ fn find_name(query: Query, edit budget: Budget) -> List<Char>? fails OverBudget 
 
   claim fails == Budget.spend failed OverBudget
 
-  // Name patterns have one spelling each, and only get here if they don't plainly differ.
-  if not query.first.is_path { return query.find_name(edit budget) }
   if plainly_differ(query.first, query.second, edit budget) { return none }
-  if query.second.is_path and not may_meet(query.first, query.second, edit budget) { return none }
+  are_paths = query.first.is_path and query.second.is_path
+  if are_paths and not may_meet(query.first, query.second, edit budget) { return none }
   var excluded = List<Spelling>()
   for done, spelling in query.excluded {
     invariant every name: List<Char> {

@@ -121,3 +121,12 @@ test "a thousand extensions don't hide a conflict between two wider patterns" {
     try report.conflicts.first_where(pair => (pair.first, pair.second) == ("*.*", "*test*"))
   expect answer(registry, conflict.example) == "tied *.* *test*"
 }
+
+test "a pair is settled if it takes a hundred narrower patterns together" {
+  rivals = List.filled_by(100, n => "file{n.zero_pad(2)}*.txt")
+  var registry = registry_of(["file[0-9][0-9]*", "*.txt"] + rivals[..99].map(rival => rival[..]))
+  expect registry.audit().conflicts.map(pair => pair.example) == ["file99.txt"]
+
+  registry.add(rivals[99], 0)
+  expect registry.audit().is_clean()
+}
