@@ -1,6 +1,7 @@
 // Works through large tables, and fails if an answer is wrong or takes too long.
-import narrowest { Overlap, Paths, Registry }
+import narrowest { Names, Overlap, Paths, Registry, Syntax }
 import random
+import ./editor { editor_pattern }
 
 // Settling a table takes a fraction of a second, so this leaves room for a slow machine.
 const settling_limit = 5s
@@ -24,6 +25,15 @@ fn timed(label: Str, limit: Duration, work: fn() fails Unmet) fails Unmet {
 }
 
 // Each pattern's value is its position in the list.
+fn registry_of<Style: Syntax>(patterns: [Text]) -> Registry<Int, Style> {
+  var registry = Registry<Int, Style>.new()
+  for position, pattern in patterns {
+    registry.add(pattern, position) catch _ { panic("the tables have no bad or repeated pattern") }
+  }
+
+  registry
+}
+
 fn offered(registry: Registry<Int, Paths>, path: Str) -> List<Int> {
   match registry.lookup(path) {
     :found(winner) => [winner.value]
@@ -32,9 +42,62 @@ fn offered(registry: Registry<Int, Paths>, path: Str) -> List<Int> {
   }
 }
 
-fn is_accepted(edit registry: Registry<Int, Paths>, winner: Str, loser: Str) -> Bool {
+fn is_accepted<Style: Syntax>(
+  edit registry: Registry<Int, Style>,
+  winner: Str,
+  loser: Str,
+) -> Bool {
   registry.prefer(winner, over: loser) catch _ { return false }
   true
+}
+
+type Policy = earlier | later | by_rank | by_chance
+
+// Returns each conflict's winner and loser.
+fn choose_winners(conflicts: [Overlap], policy: Policy, edit rng: random.Rng) -> List<(Str, Str)> {
+  var ranks = Map<Text, Int>()
+  conflicts.map(conflict => {
+    first_rank = copy ranks.get_or_insert(conflict.first, rng.below(1_000_000))
+    second_rank = copy ranks.get_or_insert(conflict.second, rng.below(1_000_000))
+    first_wins = match policy {
+      :earlier => true
+      :later => false
+      :by_rank => first_rank < second_rank
+      :by_chance => rng.below(2) == 0
+    }
+
+    (first, second) = (conflict.first[..], conflict.second[..])
+    if first_wins { (first, second) } else { (second, first) }
+  })
+}
+
+type Order = in_order | reversed | shuffled
+
+// Where a preference would close a circle, the opposite one settles the conflict.
+fn settle_in_every_way<Style: Syntax>(title: Str, unsettled: Registry<Int, Style>) fails Unmet {
+  conflicts = unsettled.audit().conflicts
+  var rng = random.new(1)
+  for policy in Policy.all {
+    for order in Order.all {
+      var registry = copy unsettled, choices = choose_winners(conflicts, policy, edit rng)
+      match order {
+        :in_order => {}
+        :reversed => choices.reverse()
+        :shuffled => rng.shuffle(edit choices)
+      }
+
+      timed("settle {title}, {policy.name} and {order.name}", settling_limit, () => {
+        for (winner, loser) in choices {
+          check(
+            is_accepted(edit registry, winner, loser) or is_accepted(edit registry, loser, winner),
+            "one side of a conflict can win",
+          )
+        }
+      })
+
+      check(registry.audit().conflicts.is_empty(), "no conflict is left")
+    }
+  }
 }
 
 fn folder(n: Int) -> Text { "**/folder{n}/**" }
@@ -59,9 +122,19 @@ fn chain_folders(take registry: Registry<Int, Paths>, winners: [Int]) {
 }
 
 fn main() {
-  var folders = Registry<Int, Paths>.new(), rng = random.new(1)
-  for n in 0..500 { folders.add(folder(n), n) }
-  var winners = List.filled_by(499, n => n + 1)
+  folders = registry_of<Paths>(List.filled_by(500, n => folder(n)))
+  settle_in_every_way("500 folders", folders)
+  settle_in_every_way(
+    "5,000 of an editor",
+    registry_of<Names>(List.filled_by(5000, n => editor_pattern(n))),
+  )
+  nested = List.filled_by(100, n => "a".repeat(n + 1) + "*")
+  settle_in_every_way(
+    "100 that nest and 300 that don't",
+    registry_of<Names>(nested + List.filled_by(300, n => "*part{n}_*")),
+  )
+
+  var winners = List.filled_by(499, n => n + 1), rng = random.new(1)
   chain_folders(folders, winners)
   chain_folders(folders, winners.reversed())
   rng.shuffle(edit winners)

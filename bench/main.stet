@@ -1,5 +1,6 @@
 // Times the package on large registries, long inputs and a comparison that can't be decided.
 import narrowest { Names, Paths, Registry, Syntax }
+import ./editor { editor_pattern }
 
 fn timed<E>(label: Str, work: fn() -> Text fails E) fails E {
   start = Clock.monotonic()
@@ -7,16 +8,6 @@ fn timed<E>(label: Str, work: fn() -> Text fails E) fails E {
   Console.print(
     "{label.pad_end(44)} {"{(Clock.monotonic() - start).ms()}".pad_start(6)} ms  {outcome}"
   )
-}
-
-// Most of an editor's patterns are extensions or exact names, and a few cut across those.
-fn editor_pattern(n: Int) -> Text {
-  match n % 100 {
-    0 => "kind{n}_*"
-    1..=9 => "kind{n - n % 100}_*.ext{n + 9}"
-    10..=69 => "*.ext{n}"
-    else => "file{n}.ext{n - 30}"
-  }
 }
 
 // A build tool's rules for kinds of file cut across its rules for folders.
