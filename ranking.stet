@@ -2,6 +2,7 @@
 // pattern's id is the number of patterns that were added before it.
 part proofs/ranking
 
+import ./exits { Exits, Stop, past_stays_past }
 import ./pattern { Pattern }
 import ./relation { Relation, is_inside, is_narrower }
 
@@ -15,8 +16,7 @@ pub type Ranking {
   pub readonly budget: Size,
   entries: List<Entry>,
   preferences: Preferences,
-  // For each pattern, the stops that a chain may go on to.
-  exits: List<List<Stop>>,
+  exits: Exits,
 }
   // All that's recorded about two patterns is true.
   claim every later, entry in @entries { entry.is_true_of(@entries[..later]) }
@@ -28,8 +28,10 @@ pub type Ranking {
   // No patterns beat each other in a circle, even by containment that wasn't worked out.
   claim has_no_circle(@entries, @preferences)
   // No link is missing from the exits.
-  claim @exits.size == @entries.size
-  claim every pair in @preferences { has_exit(@exits, pair.0, Stop { id: pair.1 }) }
+  claim @exits.size() == @entries.size
+  claim every pair in @preferences {
+    @exits.has(pair.0, Stop { id: pair.1 }) or is_recorded_narrower(@entries, pair.0, pair.1)
+  }
   claim every later, entry in @entries {
     every id in 0..later {
       has_exits_for(@exits, id, later, entry.earlier.get(id) else :disjoint)
@@ -39,8 +41,8 @@ pub type Ranking {
 // Whether a chain has only the links that are known, or also each undecided pair, both ways.
 pub type Links = known | possible
 
-// A pattern in a chain, and whether the link to it was containment rather than a preference.
-data Stop { id: Size, is_by_containment: Bool = false }
+// A stop that a search has come to, and how many of its exits it has looked at.
+data Visit { stop: Stop, done: Size = 0 }
 
 // Each list of ids is in increasing order.
 pub type Choice = unmatched | found(Size) | tied(List<Size>) | undecided(List<Size>)
@@ -54,7 +56,7 @@ pub table Refusal | message: Str {
 pub data Obstacle { loser: Size, reason: Refusal }
 
 pub fn Ranking.new(budget: Size) -> Ranking {
-  Ranking { budget, entries: [], preferences: Set(), exits: [] }
+  Ranking { budget, entries: [], preferences: Set(), exits: Exits.new() }
 }
 
 pub fn Ranking.size(self) -> Size { @entries.size }
@@ -68,12 +70,12 @@ pub fn Ranking.add(edit self, take pattern: Pattern) {
 
   later = @entries.size
   var entry = Entry { pattern, earlier: Map() }
-  @exits.push([])
+  @exits.add_pattern()
   for id, other in @entries {
     invariant entry.pattern == old pattern and entry.is_true_of(@entries[..id])
     invariant entry.has_tried(@entries[..id], @budget) and entry.omits_disjoint()
     invariant every known, _ in entry.earlier { known < id }
-    invariant @exits.size == later + 1 and keeps_exits(old @exits, @exits)
+    invariant @exits.size() == later + 1 and @exits.keeps(old @exits)
     invariant every i in 0..id {
       has_exits_for(@exits, i, later, entry.earlier.get(i) else :disjoint)
     }
@@ -90,17 +92,17 @@ pub fn Ranking.add(edit self, take pattern: Pattern) {
   }
 }
 
-fn add_exits(edit exits: List<List<Stop>>, earlier: Size, later: Size, found: Relation) {
-  proved require earlier < later < exits.size
-  claim exits.size == (old exits).size and keeps_exits(old exits, exits)
+fn add_exits(edit exits: Exits, earlier: Size, later: Size, found: Relation) {
+  proved require earlier < later < exits.size()
+  claim exits.size() == (old exits).size() and exits.keeps(old exits)
   claim has_exits_for(exits, earlier, later, found)
 
   if found is :narrower | :undecided {
-    exits[earlier].push(Stop { id: later, is_by_containment: true })
+    exits.add(earlier, Stop { id: later, is_by_containment: true })
   }
 
   if found is :wider | :undecided {
-    exits[later].push(Stop { id: earlier, is_by_containment: true })
+    exits.add(later, Stop { id: earlier, is_by_containment: true })
   }
 }
 
@@ -208,8 +210,10 @@ fn Ranking.record(edit self, winner: Size, loser: Size) {
   }
 
   spec before = self
+
+  // A preference that containment already gives is no link, and wasn't checked for a circle.
+  if not @is_known_narrower(winner, loser) { @exits.add(winner, Stop { id: loser }) }
   @preferences.add((winner, loser))
-  @exits[winner].push(Stop { id: loser })
   proof allowed_preference_is_safe(before, @preferences, winner, loser)
 }
 
@@ -288,22 +292,25 @@ pub spec fn Ranking.refusal(self, winner: Size, loser: Size) -> Refusal? {
 
 // A chain of links leads from one pattern to another just if no fence keeps them apart.
 pub spec fn Ranking.leads_to(self, start: Size, end: Size, links: Links) -> Bool {
-  every stops: List<Stop> {
-    if @fences_in(stops, start, links) { stops_at(stops, end) }
+  every fence: Fence {
+    if @fences_in(fence, start, links) { stops_at(fence, end) }
   }
 }
 
-// Whether these stops include the start, and no link leads out of them.
-spec fn Ranking.fences_in(self, stops: [Stop], start: Size, links: Links) -> Bool {
-  stops.has(Stop { id: start }) and every stop in stops {
+// A fence can have two stops for each pattern, which is more than an ordinary list is sure to hold.
+spec data Fence { stops: List<Stop> }
+
+// Whether the fence's stops include the start, and no link leads out of them.
+spec fn Ranking.fences_in(self, fence: Fence, start: Size, links: Links) -> Bool {
+  fence.stops.has(Stop { id: start }) and every stop in fence.stops {
     every next: Stop {
-      if @is_link(stop, next, links) { stops.has(next) }
+      if @is_link(stop, next, links) { fence.stops.has(next) }
     }
   }
 }
 
-spec fn stops_at(stops: [Stop], id: Size) -> Bool {
-  stops.has(Stop { id }) or stops.has(Stop { id, is_by_containment: true })
+spec fn stops_at(fence: Fence, id: Size) -> Bool {
+  fence.stops.has(Stop { id }) or fence.stops.has(Stop { id, is_by_containment: true })
 }
 
 fn Ranking.has_chain(self, start: Size, end: Size, links: Links) -> Bool {
@@ -338,40 +345,56 @@ fn Ranking.explore(self, start: Size, end: Size, links: Links, edit seen: Set<St
   claim result or every stop in seen { @is_passed(seen, stop, end, links) }
 
   first = Stop { id: start }
-  seen.add(first)
-  var waiting: List<Stop> = [first]
-  while waiting.pop() is some(stop) {
-    invariant seen.has(first)
-    invariant every other in waiting { other.id < @size() and @reaches(start, other, links) }
-    invariant every other in seen { waiting.has(other) or @is_passed(seen, other, end, links) }
-
-    prove @reaches(start, stop, links)
-    if stop.id == end { return true }
-    exits = @exits[stop.id]
-    for done, next in exits {
-      invariant seen.has(first)
-      invariant every other in waiting { other.id < @size() and @reaches(start, other, links) }
-      invariant every other in seen {
-        other == stop or waiting.has(other) or @is_passed(seen, other, end, links)
-      }
-
-      invariant every i in 0..done {
-        if @is_link(stop, exits[i], links) { seen.has(exits[i]) }
-      }
-
-      if not seen.has(next) and @is_link(stop, next, links) {
-        seen.add(next)
-        waiting.push(next)
-      }
-    }
-
-    prove every next: Stop {
-      if @is_link(stop, next, links) { exits.has(next) }
-    }
+  if @is_too_deep(first, end) {
+    proof beyond_leads_nowhere(self, seen, start, end, links)
+    return false
   }
 
-  prove @fences_in(seen.keys(), start, links) and not stops_at(seen.keys(), end)
+  if start == end { return true }
+
+  // In a table that's mostly settled, going deep and looking one link ahead soon finds a circle.
+  seen.add(first)
+  var trail: List<Visit> = [Visit { stop: first }]
+  while trail.pop() is some(visit) {
+    invariant seen.has(first)
+    invariant every other in trail { @is_on_the_way(seen, other, start, end, links) }
+    invariant every other in seen {
+      is_in_trail(trail, other) or @is_passed(seen, other, end, links)
+    }
+
+    prove @is_on_the_way(seen, visit, start, end, links)
+    (stop, untried) = (visit.stop, @exits.of(visit.stop.id)[visit.done..])
+    found = untried.find_where(next => {
+      not @is_too_deep(next, end) and not seen.has(next) and @is_link(stop, next, links)
+    })
+
+    at = found else {
+      prove every next: Stop {
+        if @is_link(stop, next, links) { @exits.has(stop.id, next) }
+      } by {
+        link_is_an_exit(self, stop, next, links)
+      }
+
+      prove @is_passed(seen, stop, end, links)
+      continue
+    }
+
+    next = untried[at]
+    prove @reaches(start, next, links)
+    if next.id == end or @is_link(next, Stop { id: end }, links) { return true }
+    seen.add(next)
+    trail.push(Visit { stop, done: visit.done + at + 1 })
+    trail.push(Visit { stop: next })
+  }
+
+  proof beyond_leads_nowhere(self, seen, start, end, links)
   false
+}
+
+// A known chain may go on from containment to more containment, which needn't lead deeper. So this
+// only rules out the other stops.
+fn Ranking.is_too_deep(self, stop: Stop, end: Size) -> Bool {
+  not stop.is_by_containment and @exits.is_past(stop, end)
 }
 
 // Containment is transitive, so a possible chain never needs it twice in a row. Allowing that would

@@ -130,7 +130,7 @@ fn main() {
   )
   nested = List.filled_by(100, n => "a".repeat(n + 1) + "*")
   settle_in_every_way(
-    "100 that nest and 300 that don't",
+    "400, of which 100 nest",
     registry_of<Names>(nested + List.filled_by(300, n => "*part{n}_*")),
   )
 

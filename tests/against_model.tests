@@ -147,6 +147,28 @@ test "a small budget only refuses a preference that might close a circle" (addit
   _ = build(additions, 30 * each(2..12))
 }
 
+type Preferences = List<(u8, u8)> where it.size <= 30
+
+// An addition has at most one preference, which is too few to make long chains.
+test "among many preferences, just those that might close a circle are refused" (
+  additions: Additions,
+  preferences: Preferences,
+) {
+  if additions.is_empty() { return }
+  var (registry, plain) = build(additions, each(120, 250, narrowest.default_budget))
+  for (a, b) in preferences {
+    (winner, loser) = (Size(a) % plain.texts.size, Size(b) % plain.texts.size)
+    before = copy registry
+    registry.prefer(plain.texts[winner], over: plain.texts[loser]) catch _ {
+      expect not plain.allows(winner, loser) and registry == before
+      continue
+    }
+
+    expect plain.allows(winner, loser)
+    plain.preferences.add((winner, loser))
+  }
+}
+
 test "the audit has every overlap, and its conflicts are those that tie" (additions: Additions) {
   (registry, plain) = build(additions, narrowest.default_budget)
   candidates = List.filled_by(names.size, at => plain.candidates(at))
