@@ -6,6 +6,8 @@ import ./editor { editor_pattern }
 // Settling a table takes a fraction of a second, so this leaves room for a slow machine.
 const settling_limit = 5s
 
+const auditing_limit = 10s
+
 data Unmet { expectation: Text }
 
 Unmet is Shown {
@@ -121,7 +123,28 @@ fn chain_folders(take registry: Registry<Int, Paths>, winners: [Int]) {
   check(is_accepted(edit registry, folder(499), folder(0)), "the last can beat the first")
 }
 
+// A folder's pattern, one for its scripts and one for its tests.
+fn module_patterns(n: Int) -> List<Text> {
+  files = "**/module{n}/**"
+  [files, "{files}/*.\{js,jsx,ts,tsx}", "{files}/*.\{test,spec}.\{js,jsx,ts,tsx}"]
+}
+
+fn audit_modules() {
+  timed("add and audit 498 of 166 modules", auditing_limit, () => {
+    registry = registry_of<Paths>(List.filled_by(166, n => module_patterns(n)).flat_map(own => own))
+    report = registry.audit()
+    check(
+      (report.conflicts.size, report.settled.size, report.undecided.size) == (41_085, 82_170, 0),
+      "only patterns of the same kind conflict",
+    )
+    check(offered(registry, "module5/a.test.ts") == [3 * 5 + 2], "a module's tests are found")
+    check(offered(registry, "module5/module9/a.ts") == [3 * 5 + 1, 3 * 9 + 1], "scripts tie")
+  })
+}
+
 fn main() {
+  audit_modules()
+
   folders = registry_of<Paths>(List.filled_by(500, n => folder(n)))
   settle_in_every_way("500 folders", folders)
   settle_in_every_way(
