@@ -142,7 +142,39 @@ fn audit_modules() {
   })
 }
 
+fn some_of(words: Str, edit rng: random.Rng) -> Text {
+  var all = words.words().list()
+  rng.shuffle(edit all)
+  "\{{all[..1 + rng.below(6)].join(",")}}"
+}
+
+// Nearly every pair of these overlaps or nests, and each has up to 36 spellings.
+fn audit_drawn_table(seed: u64) {
+  folders = "src lib test docs dist out build vendor tmp bin app pages api core ui util cli web ios"
+  kinds = "js jsx ts tsx mjs css scss html vue json yml md py rb go rs c h"
+  var patterns = List<Text>(), rng = random.new(seed), registry = Registry<Int, Paths>.new()
+  while patterns.size < 500 {
+    files = "**/{some_of(folders, edit rng)}/**"
+    patterns.push_unique(match rng.below(8) {
+      0 => files
+      1 => "{files}/*.test.{some_of(kinds, edit rng)}"
+      else => "{files}/*.{some_of(kinds, edit rng)}"
+    })
+  }
+
+  timed("add and audit 500 that are drawn", auditing_limit, () => {
+    registry = registry_of<Paths>(patterns)
+    check(registry.audit().undecided.is_empty(), "a drawn table is decided")
+  })
+
+  for pattern in patterns[..10] { _ = registry.prefer_over_all(pattern) }
+  timed("audit them when they're partly settled", auditing_limit, () => {
+    check(registry.audit().undecided.is_empty(), "a partly settled table is decided")
+  })
+}
+
 fn main() {
+  for seed in [1, 2] { audit_drawn_table(u64(seed)) }
   audit_modules()
 
   folders = registry_of<Paths>(List.filled_by(500, n => folder(n)))
