@@ -132,8 +132,6 @@ fn find_name(query: Query, edit budget: Budget) -> List<Char>? fails OverBudget 
   claim fails == Budget.spend failed OverBudget
 
   if plainly_differ(query.first, query.second, edit budget) { return none }
-  are_paths = query.first.is_path and query.second.is_path
-  if are_paths and not may_meet(query.first, query.second, edit budget) { return none }
   var excluded = List<Spelling>()
   for done, spelling in query.excluded {
     invariant every name: List<Char> {
@@ -142,9 +140,18 @@ fn find_name(query: Query, edit budget: Budget) -> List<Char>? fails OverBudget 
     }
 
     if plainly_differ(query.first, spelling, edit budget) { continue }
-    if not plainly_differ(query.second, spelling, edit budget) { excluded.push(spelling) }
+    if plainly_differ(query.second, spelling, edit budget) { continue }
+
+    // What was paid for those two tests covers these as well.
+    if spelling.joins(query.first, query.second) or spelling.joins(query.second, query.first) {
+      return none
+    }
+
+    excluded.push(spelling)
   }
 
+  are_paths = query.first.is_path and query.second.is_path
+  if are_paths and not may_meet(query.first, query.second, edit budget) { return none }
   find_name_by_trial(Query { ..query, excluded }, edit budget)
 }
 

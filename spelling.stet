@@ -266,3 +266,50 @@ fn Spelling.ends_differently(self, other: Spelling) -> Bool {
 
   false
 }
+
+// Whether this is the start of one spelling, and then the file names of another in any folder below
+// that, as src/**/*.c is of src/** and **/*.c. That's how most overlaps of paths are settled, and
+// this is far quicker than a search.
+pub fn Spelling.joins(self, head: Spelling, tail: Spelling) -> Bool {
+  claim if result {
+    every name: List<Char> {
+      if head.accepts(name) and tail.accepts(name) { @accepts(name) }
+    }
+  }
+
+  slash = @steps.find_last_where(step => step.chars is :literal('/')) else return false
+  joint = slash + 1
+  if not (@starts_as(head, joint) and @ends_as(tail, joint)) { return false }
+  prove every name: List<Char> {
+    if head.accepts(name) and tail.accepts(name) { @accepts(name) }
+  } by {
+    joined_accepts(self, head, tail, joint, head.start(), 0, name)
+  }
+
+  true
+}
+
+fn Spelling.starts_as(self, head: Spelling, joint: Size) -> Bool {
+  proved require joint <= @steps.size
+
+  @is_path
+    and head.is_path
+    and joint <= head.steps.size
+    and every at in 0..joint { @steps[at] == head.steps[at] }
+}
+
+// Whether the gap at the joint is open, and the rest is one segment that ends as the tail does.
+fn Spelling.ends_as(self, tail: Spelling, joint: Size) -> Bool {
+  proved require joint <= @steps.size
+
+  shift = tail.steps.size - @steps.size
+  tail.is_path
+    and joint + shift >= 0
+    and @has_open_gap(joint)
+    and (@gap(joint) is :anything or @gap(joint) == tail.gap(joint + shift))
+    and every at in joint..@steps.size {
+      @steps[at].chars == tail.steps[at + shift].chars
+        and @gap(at + 1) == tail.gap(at + 1 + shift)
+        and not @has_open_gap(at + 1)
+    }
+}

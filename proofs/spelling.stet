@@ -145,3 +145,64 @@ pub proof fn star_accepts_everything(spelling: Spelling, name: [Char]) {
 
   if not name.is_empty() { star_accepts_everything(spelling, name[1..]) }
 }
+
+// While the tail is short of the part that they share, the open gap waits for it.
+proof fn ending_accepts(
+  whole: Spelling,
+  tail: Spelling,
+  joint: Size,
+  position: Position,
+  name: [Char],
+) {
+  spec at = max(joint, position.at + whole.steps.size - tail.steps.size)
+
+  require joint <= whole.steps.size and whole.is_path and whole.ends_as(tail, joint)
+  require position.at <= tail.steps.size
+
+  claim if tail.accepts_from(position, name) {
+    whole.accepts_from(Position { ..position, at }, name)
+  }
+
+  decreases name.size
+
+  if tail.accepts_from(position, name) and not name.is_empty() {
+    ending_accepts(whole, tail, joint, tail.after(name[0], tail.next_at(position, name)), name[1..])
+  }
+}
+
+// The head's part ends with a slash, so the tail can't have begun its last segment by then.
+proof fn joined_accepts(
+  whole: Spelling,
+  head: Spelling,
+  tail: Spelling,
+  joint: Size,
+  position: Position,
+  tail_at: Size,
+  name: [Char],
+) {
+  spec in_tail = Position { ..position, at: tail_at }
+
+  require position.at < joint <= whole.steps.size and tail_at <= tail.steps.size
+  require whole.starts_as(head, joint) and whole.ends_as(tail, joint)
+  require every at in joint - 1..whole.steps.size {
+    (whole.steps[at].chars is :literal('/')) == (at < joint)
+  }
+
+  claim if head.accepts_from(position, name) and tail.accepts_from(in_tail, name) {
+    whole.accepts_from(position, name)
+  }
+
+  decreases name.size
+
+  if head.accepts_from(position, name)
+      and tail.accepts_from(in_tail, name)
+      and not name.is_empty() {
+    (next, tail_next) = (head.next_at(position, name), tail.next_at(in_tail, name))
+    if next < joint {
+      joined_accepts(whole, head, tail, joint, head.after(name[0], next), tail_next, name[1..])
+    } else {
+      prove name[0] == '/' and tail_next <= joint + tail.steps.size - whole.steps.size
+      ending_accepts(whole, tail, joint, tail.after(name[0], tail_next), name[1..])
+    }
+  }
+}
