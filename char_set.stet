@@ -53,6 +53,8 @@ pub fn sample_chars(sets: [read CharSet]) -> List<Char> {
     any sample in result { are_alike(sets, sample, char) }
   }
 
+  if sample_literals(sets) is some(few) { return few }
+
   // Only the first is needed. The others let a wide range be shown by a readable character.
   var samples = List<Char>()
   samples.reserve(6 + 2 * sets.size)
@@ -63,6 +65,42 @@ pub fn sample_chars(sets: [read CharSet]) -> List<Char> {
   samples.sort_by(char => (oddness(char), char))
   samples.dedup()
   samples
+}
+
+// Most sets are a literal or a ?, and then one letter stands for all that isn't among the literals.
+fn sample_literals(sets: [read CharSet]) -> List<Char>? {
+  claim if result is some(samples) {
+    every char: Char {
+      any sample in samples { are_alike(sets, sample, char) }
+    }
+  }
+
+  var samples = List<Char>()
+  samples.reserve(sets.size + 1)
+  for done, set in sets {
+    invariant every i in 0..done { is_plain_among(sets[i], samples) }
+
+    match set {
+      :literal(only) => _ = samples.push_unique(only)
+      :among(ranges) | :outside(ranges) => if not ranges.is_empty() { return none }
+    }
+  }
+
+  other = try letters.first_where(letter => not samples.has(letter))
+  prove every char: Char { samples.has(char) or are_alike(sets, other, char) }
+  samples.push(other)
+  samples.sort_by(char => (oddness(char), char))
+  samples
+}
+
+const letters: List<Char> = "abcdefghijklmnopqrstuvwxyz".char_list()
+
+// Whether the set is one of these literals, or else treats every character the same.
+spec fn is_plain_among(set: CharSet, literals: [Char]) -> Bool {
+  match set {
+    :literal(only) => literals.has(only)
+    :among(ranges) | :outside(ranges) => ranges.is_empty()
+  }
 }
 
 table oddness(char: Char) -> Int {

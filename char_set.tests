@@ -20,3 +20,11 @@ test "some sample is in just the sets that a character is in" (a: CharSet, b: Ch
   samples = sample_chars([a, b])
   expect samples.any(sample => a.has(sample) == a.has(char) and b.has(sample) == b.has(char))
 }
+
+test "literals need one other sample, which is a letter if any is left" {
+  (dot, a, anything) = (CharSet.literal('.'), CharSet.literal('a'), CharSet.outside([]))
+  expect sample_chars([dot, a, anything, dot]) == ['a', 'b', '.']
+
+  alphabet = letters.map(letter => CharSet.literal(letter))
+  expect sample_chars(alphabet.map(set => set)).any(char => not letters.has(char))
+}

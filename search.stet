@@ -9,6 +9,9 @@ import ./threads { Thread, any_accepts, any_accepts_after }
 
 const slash: CharSet = :literal('/')
 
+// A state takes about as long as this many characters do, even if it has fewer to try.
+const min_samples_paid_for = 6
+
 pub data Query { first: read Spelling, second: read Spelling, excluded: [Spelling] }
 
 pub spec fn Query.wants(self, name: [Char]) -> Bool {
@@ -125,7 +128,8 @@ fn Query.moves(self, state: State, edit budget: Budget) -> List<Move> fails Over
   sets = @next_sets(state)
   cost = 1 + state.excluded.size + sets.sum(set => set.weight())
   budget.spend(cost)
-  samples = sample_chars(sets)
+  samples = @chars_to_try(state, sets)
+  budget.spend(cost * max(samples.size, min_samples_paid_for))
   var moves = List<Move>()
   moves.reserve(2 * samples.size)
   for at, char in samples {
@@ -137,7 +141,6 @@ fn Query.moves(self, state: State, edit budget: Budget) -> List<Move> fails Over
       }
     }
 
-    budget.spend(cost)
     @add_moves(state, char, edit moves)
   }
 
@@ -146,12 +149,27 @@ fn Query.moves(self, state: State, edit budget: Budget) -> List<Move> fails Over
       any move in moves { @wants_from(move.state, name[1..]) }
     }
   } by {
+    prove @wants_after(state, name[0], name[1..])
     prove every sample in samples {
       if are_alike(sets, sample, name[0]) { @wants_after(state, sample, name[1..]) }
     }
   }
 
   moves
+}
+
+// Most states are in the middle of a word, where only one character can come next.
+fn Query.chars_to_try(self, state: State, sets: [read CharSet]) -> List<Char> {
+  claim every char: Char {
+    every rest: List<Char> {
+      if @wants_after(state, char, rest) {
+        any sample in result { are_alike(sets, sample, char) }
+      }
+    }
+  }
+
+  only = @first.only_next(state.first) else @second.only_next(state.second)
+  if only is some(char) { [char] } else { sample_chars(sets) }
 }
 
 // The sets that decide where the next character leads.

@@ -59,6 +59,12 @@ pub fn Spelling.takes(self, position: Position, char: Char) -> Bool {
   not @is_separator(char) or (step.chars is :literal(_) and not position.starts_segment)
 }
 
+// The one character that can come next, if there's a literal here with no gap before it.
+pub fn Spelling.only_next(self, position: Position) -> Char? {
+  step = try @steps.get(position.at)
+  if step.gap is :nothing and step.chars is :literal(only) { only } else { none }
+}
+
 // The position after a character that leads to this many steps.
 pub fn Spelling.after(self, char: Char, at: Size) -> Position {
   Position { at, starts_segment: @is_separator(char) }
