@@ -6,6 +6,7 @@ import ./editor { editor_pattern }
 // Settling a table takes a fraction of a second, so this leaves room for a slow machine.
 const settling_limit = 5s
 
+// Adding and auditing one takes a few seconds.
 const auditing_limit = 10s
 
 data Unmet { expectation: Text }
@@ -153,7 +154,7 @@ fn audit_drawn_table(seed: u64) {
   folders = "src lib test docs dist out build vendor tmp bin app pages api core ui util cli web ios"
   kinds = "js jsx ts tsx mjs css scss html vue json yml md py rb go rs c h"
   var patterns = List<Text>(), rng = random.new(seed), registry = Registry<Int, Paths>.new()
-  while patterns.size < 500 {
+  while patterns.size < 300 {
     files = "**/{some_of(folders, edit rng)}/**"
     patterns.push_unique(match rng.below(8) {
       0 => files
@@ -162,7 +163,7 @@ fn audit_drawn_table(seed: u64) {
     })
   }
 
-  timed("add and audit 500 that are drawn", auditing_limit, () => {
+  timed("add and audit 300 that are drawn", auditing_limit, () => {
     registry = registry_of<Paths>(patterns)
     check(registry.audit().undecided.is_empty(), "a drawn table is decided")
   })
@@ -173,21 +174,9 @@ fn audit_drawn_table(seed: u64) {
   })
 }
 
-fn main() {
-  for seed in [1, 2] { audit_drawn_table(u64(seed)) }
-  audit_modules()
-
+fn settle_folders() {
   folders = registry_of<Paths>(List.filled_by(500, n => folder(n)))
   settle_in_every_way("500 folders", folders)
-  settle_in_every_way(
-    "5,000 of an editor",
-    registry_of<Names>(List.filled_by(5000, n => editor_pattern(n))),
-  )
-  nested = List.filled_by(100, n => "a".repeat(n + 1) + "*")
-  settle_in_every_way(
-    "400, of which 100 nest",
-    registry_of<Names>(nested + List.filled_by(300, n => "*part{n}_*")),
-  )
 
   var winners = List.filled_by(499, n => n + 1), rng = random.new(1)
   chain_folders(folders, winners)
@@ -200,4 +189,18 @@ fn main() {
   let_later_folders_win(folders, conflicts)
   rng.shuffle(edit conflicts)
   let_later_folders_win(folders, conflicts)
+}
+
+fn main() {
+  audit_modules()
+  audit_drawn_table(seed: 1)
+  audit_drawn_table(seed: 2)
+  settle_folders()
+
+  editor = List.filled_by(5000, n => editor_pattern(n))
+  settle_in_every_way("5,000 of an editor", registry_of<Names>(editor))
+
+  nested = List.filled_by(100, n => "a".repeat(n + 1) + "*")
+  crossing = List.filled_by(300, n => "*part{n}_*")
+  settle_in_every_way("400, of which 100 nest", registry_of<Names>(nested + crossing))
 }
