@@ -10,8 +10,8 @@ pub data Stop { id: Size, is_by_containment: Bool = false }
 data Depths { by_preference: Int = 0, by_containment: Int = 0 }
 
 pub type Exits { lists: List<List<Stop>>, depths: List<Depths> }
-  claim @depths.size == @lists.size and are_in_range(@lists)
-  claim every stop: Stop { leads_deeper(@lists, @depths, stop) }
+  claim @depths.size == @lists.size and are_in_range(@lists) and are_bounded(@depths)
+  claim every stop: Stop { never_rises(@lists, @depths, stop) }
 
 pub fn Exits.new() -> Exits {
   claim result.size() == 0
@@ -51,7 +51,7 @@ pub proof fn past_stays_past(exits: Exits, stop: Stop, next: Stop, end: Size) {
   require exits.is_past(stop, end) and exits.has(stop.id, next) and may_follow(stop, next)
   claim exits.is_past(next, end)
 
-  prove leads_deeper(exits.lists, exits.depths, stop)
+  prove never_rises(exits.lists, exits.depths, stop)
 }
 
 pub fn Exits.add_pattern(edit self) {
@@ -61,10 +61,11 @@ pub fn Exits.add_pattern(edit self) {
   @depths.push(Depths {})
 }
 
-// The exit mustn't close a circle, or this would never end. A depth only grows, and never past the
-// longest chain, so all the calls together look at an exit at most that many times.
+// A depth only grows, and never past the length of the longest chain, so all the calls together
+// look at an exit about that many times at most.
 pub fn Exits.add(edit self, id: Size, exit: Stop) {
   proved require id < @size() and exit.id < @size()
+  claim never panics
   claim @size() == (old self).size() and @keeps(old self) and @has(id, exit)
 
   @lists[id].push(exit)
@@ -72,17 +73,19 @@ pub fn Exits.add(edit self, id: Size, exit: Stop) {
   deepen(edit @depths, Stop { id }, exit, edit waiting)
   deepen(edit @depths, Stop { id, is_by_containment: true }, exit, edit waiting)
   while waiting.pop() is some(stop) {
-    invariant @depths.size == @lists.size, every other in waiting { other.id < @lists.size }
-    invariant every other: Stop { waiting.has(other) or leads_deeper(@lists, @depths, other) }
+    invariant @depths.size == @lists.size and are_bounded(@depths)
+    invariant every other in waiting { other.id < @lists.size }
+    invariant every other: Stop { waiting.has(other) or never_rises(@lists, @depths, other) }
 
     for done, next in @lists[stop.id] {
-      invariant @depths.size == @lists.size, every other in waiting { other.id < @lists.size }
+      invariant @depths.size == @lists.size and are_bounded(@depths)
+      invariant every other in waiting { other.id < @lists.size }
       invariant every other: Stop {
-        other == stop or waiting.has(other) or leads_deeper(@lists, @depths, other)
+        other == stop or waiting.has(other) or never_rises(@lists, @depths, other)
       }
 
       invariant waiting.has(stop)
-        or every i in 0..done { is_deeper(@depths, stop, @lists[stop.id][i]) }
+        or every i in 0..done { is_as_deep(@depths, stop, @lists[stop.id][i]) }
 
       deepen(edit @depths, stop, next, edit waiting)
     }
@@ -91,7 +94,9 @@ pub fn Exits.add(edit self, id: Size, exit: Stop) {
 
 // Moves `next` below `stop` if it has to be, and then its own exits wait to be looked at.
 fn deepen(edit depths: List<Depths>, stop: Stop, next: Stop, edit waiting: List<Stop>) {
-  depth = depth_of(depths, stop) + 1
+  // No chain has more stops than there are. Only a circle could get this deep, and its stops would
+  // then share one depth, which is slow but still right.
+  depth = min(depth_of(depths, stop) + 1, 2 * depths.size)
   if not may_follow(stop, next) or depth_of(depths, next) >= depth { return }
   if next.is_by_containment {
     depths[next.id].by_containment = depth
@@ -116,12 +121,18 @@ spec fn are_in_range(lists: [List<Stop>]) -> Bool {
   }
 }
 
-spec fn is_deeper(depths: [Depths], stop: Stop, next: Stop) -> Bool {
-  stop.id < depths.size
-    and next.id < depths.size
-    and (not may_follow(stop, next) or depth_of(depths, stop) < depth_of(depths, next))
+spec fn are_bounded(depths: [Depths]) -> Bool {
+  every one in depths {
+    max(one.by_preference, one.by_containment) <= 2 * depths.size
+  }
 }
 
-spec fn leads_deeper(lists: [List<Stop>], depths: [Depths], stop: Stop) -> Bool {
-  stop.id >= lists.size or every next in lists[stop.id] { is_deeper(depths, stop, next) }
+spec fn is_as_deep(depths: [Depths], stop: Stop, next: Stop) -> Bool {
+  stop.id < depths.size
+    and next.id < depths.size
+    and (not may_follow(stop, next) or depth_of(depths, stop) <= depth_of(depths, next))
+}
+
+spec fn never_rises(lists: [List<Stop>], depths: [Depths], stop: Stop) -> Bool {
+  stop.id >= lists.size or every next in lists[stop.id] { is_as_deep(depths, stop, next) }
 }

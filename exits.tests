@@ -20,3 +20,9 @@ test "two patterns that may each contain the other make no circle" {
   exits.add(1, Stop { id: 2 })
   expect exits.is_past(Stop { id: 2 }, each(0, 1))
 }
+
+test "a circle leaves none of its stops past another" {
+  var exits = exits_for(3)
+  for id in 0..3 { exits.add(id, Stop { id: (id + 1) % 3 }) }
+  expect not exits.is_past(Stop { id: each(0..3) }, each(0..3))
+}
