@@ -1,25 +1,30 @@
-// A generic function is proved for the types that it's called with, so these have the methods that
-// edit a registry proved for each syntax.
-import ./narrowest {
-  BadPathPattern, BadPattern, BadPreference, Duplicate, Paths, Registry, UnknownPattern,
+// A generic function is only proved for the types that it's called with. So this calls each of a
+// registry's methods and laws for each syntax, and a new one has to be added here.
+import ./narrowest { Names, Overlap, Paths, Registry, Syntax }
+
+pub fn use_name_patterns(edit registry: Registry<Int, Names>, text: Str, other: Str) {
+  use_everything(edit registry, text, other)
 }
 
-pub fn add_name_pattern(edit registry: Registry<Int>, pattern: Str, value: Int)
-    fails BadPattern | Duplicate {
-  registry.add(pattern, value)
+pub fn use_path_patterns(edit registry: Registry<Int, Paths>, text: Str, other: Str) {
+  use_everything(edit registry, text, other)
 }
 
-pub fn add_path_pattern(edit registry: Registry<Int, Paths>, pattern: Str, value: Int)
-    fails BadPathPattern | Duplicate {
-  registry.add(pattern, value)
-}
+fn use_everything<Style: Syntax>(edit registry: Registry<Int, Style>, text: Str, other: Str) {
+  proof narrowest.clean_audit_leaves_no_tie(registry, text)
+  proof narrowest.conflict_shows_in_a_lookup(registry, Overlap {
+    first: "",
+    second: "",
+    example: "",
+  })
 
-pub fn prefer_path_pattern(edit registry: Registry<Int, Paths>, winner: Str, loser: Str)
-    fails UnknownPattern | BadPreference {
-  registry.prefer(winner, over: loser)
-}
+  proof narrowest.settled_pattern_is_never_in_a_tie(registry, text, other)
 
-pub fn prefer_path_pattern_over_all(edit registry: Registry<Int, Paths>, winner: Str) -> List<Text>
-    fails UnknownPattern | BadPreference {
-  registry.prefer_over_all(winner)
+  registry.add(text, 0) catch _ {}
+  registry.prefer(text, over: other) catch _ {}
+  _ = registry.prefer_over_all(text) catch _ { [] }
+  _ = registry.lookup(text)
+  _ = registry.audit()
+  _ = registry.hierarchy()
+  registry = Registry.new()
 }

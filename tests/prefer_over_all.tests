@@ -39,6 +39,14 @@ test "wider and disjoint patterns get no preference, and the others get ordinary
   expect registry.prefer("*.c", over: "test_*") fails BadPreference { reason: :circular, .. }
 }
 
+test "a name pattern's call returns its losers in order, and leaves a clean audit" {
+  var registry = registry_of(["*.h", "test_*", "*.c"])
+  expect registry.prefer_over_all("test_*") == ["*.h", "*.c"]
+  expect answer(registry, "test_a.c") == "found test_*"
+  expect answer(registry, "a.c") == "found *.c"
+  expect registry.audit().is_clean()
+}
+
 test "a pattern that's added afterwards needs another call" {
   var registry = registry_of_five()
   _ = registry.prefer_over_all("test_*")
