@@ -92,3 +92,24 @@ test "everyday patterns compare the same with four dozen alternatives as with a 
   expect expected != :undecided
   expect (first, second, relate(first, all_ignored, second, list)) == (first, second, expected)
 }
+
+test "two patterns of four dozen spellings are settled by one for the files that they share" {
+  folders = "**/{in_braces(all_ignored)}/**"
+  (scripts, tests) = ("{folders}/*.js", "{folders}/test_*")
+  var registry = path_registry_of([scripts, tests])
+  expect registry.audit().conflicts.size == 1
+
+  // This one takes the shortest examples, but only for one of the folders.
+  registry.add("**/node_modules/**/test_*.js", 2)
+  expect registry.audit().conflicts.size == 1
+
+  registry.add("{folders}/test_*.js", 3)
+  expect registry.audit().is_clean()
+}
+
+test "so they are by a preference for a pattern that contains one of them" {
+  (folders, named) = ("**/{in_braces(all_ignored)}/**", "**/{in_braces(sources)}.*")
+  var registry = path_registry_of([folders, named, "src/{named}"])
+  registry.prefer(named, over: folders)
+  expect registry.audit().is_clean() and registry.audit().settled.size == 2
+}
