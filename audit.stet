@@ -246,11 +246,47 @@ fn find_free_name(
 
     chars = tried.char_list()
     taker = rivals.first_where(id => ranking.pattern(id).matches(chars)) else return tried
+    if ranking.is_known_narrower(first, taker) or ranking.is_known_narrower(second, taker) {
+      return none
+    }
+
     if trials == max_rivals_tried { break }
     excluded.extend(ranking.pattern(taker).spellings())
-    tried = try relation.find_example(a, b, excluded, edit budget)
+    tried = try find_escape(a, b, excluded, edit budget)
   }
 
   all = rivals.flat_map(id => copy ranking.pattern(id).spellings())
-  relation.find_example(a, b, all, edit budget)
+  find_escape(a, b, all, edit budget)
+}
+
+// With fewer spellings than this on either side, there's little to gain by leaving out folders.
+const long_list = 8
+
+// Two long lists of folders have thousands of pairs of spellings. But a rival that takes their
+// overlap often does so whatever the folder of one of them is, which takes far fewer searches.
+fn find_escape(a: Pattern, b: Pattern, excluded: [Spelling], edit budget: Budget) -> Text?
+    fails OverBudget {
+  claim if succeeds and result is some(name) {
+    relation.is_wanted(a, b, excluded, name.chars.remaining())
+  }
+
+  claim if succeeds and result is none {
+    every name: List<Char> { not relation.is_wanted(a, b, excluded, name) }
+  }
+
+  claim fails == Budget.spend failed OverBudget
+
+  if min(a.spellings().size, b.spellings().size) >= long_list {
+    if b.in_any_folder() is some(wider)
+        and relation.find_example(a, wider, excluded, edit budget) is none {
+      return none
+    }
+
+    if a.in_any_folder() is some(wider)
+        and relation.find_example(wider, b, excluded, edit budget) is none {
+      return none
+    }
+  }
+
+  relation.find_example(a, b, excluded, edit budget)
 }

@@ -295,6 +295,35 @@ pub fn Spelling.joins(self, head: Spelling, tail: Spelling) -> Bool {
   true
 }
 
+// The last segment by itself, which is **/*.c for src/**/*.c.
+pub fn Spelling.last_segment(self) -> Spelling {
+  start = if @steps.find_last_where(step => step.chars is :literal('/')) is some(slash) {
+    slash + 1
+  } else {
+    0
+  }
+
+  Spelling { ..self, steps: copy @steps[start..] }
+}
+
+// Whether this is one segment in any folder, and the other plainly ends with it.
+pub fn Spelling.is_ending_of(self, other: Spelling) -> Bool {
+  claim if result {
+    every name: List<Char> {
+      if other.accepts(name) { @accepts(name) }
+    }
+  }
+
+  if not (@is_path and @ends_as(other, 0)) { return false }
+  prove every name: List<Char> {
+    if other.accepts(name) { @accepts(name) }
+  } by {
+    ending_accepts(self, other, 0, other.start(), name)
+  }
+
+  true
+}
+
 fn Spelling.starts_as(self, head: Spelling, joint: Size) -> Bool {
   proved require joint <= @steps.size
 
