@@ -44,6 +44,7 @@ When I prefer a pattern over all the others, with either kind of pattern:
   it might because of an undecided pair. So a preference can't settle an undecided pair.
 - Whether a preference is accepted doesn't depend on other patterns that are in no preference.
 - Repeating a preference, or stating one that containment is known to give, is always accepted.
+- Settling a table of 500 takes a few seconds at most, whichever side wins and in whatever order.
 - Patterns and preferences can't be removed or replaced.
 - An example is short, and uses letters and digits where it easily can. It may be empty, and isn't
   always a legal file name.
@@ -72,6 +73,8 @@ When I prefer a pattern over all the others, with either kind of pattern:
   one or more if it's the last.
 - A pattern with braces is one pattern, known by its text as written and ranked by the paths of all
   its spellings together. One budget covers comparing it with another.
+- Two everyday patterns with up to four dozen spellings each can be compared within the default
+  budget.
 - A pattern is refused if it has an unmatched brace or more than 1,000 spellings, or if a spelling
   has an empty segment, or two stars in a row that aren't a whole segment.
 - Sets and backslashes are read before braces, so a set can't begin in one alternative and end in
