@@ -50,8 +50,6 @@ pub fn Exits.is_past(self, stop: Stop, end: Size) -> Bool {
 pub proof fn past_stays_past(exits: Exits, stop: Stop, next: Stop, end: Size) {
   require exits.is_past(stop, end) and exits.has(stop.id, next) and may_follow(stop, next)
   claim exits.is_past(next, end)
-
-  prove never_rises(exits.lists, exits.depths, stop)
 }
 
 pub fn Exits.add_pattern(edit self) {
@@ -78,8 +76,6 @@ pub fn Exits.add(edit self, id: Size, exit: Stop) {
     invariant every other: Stop { waiting.has(other) or never_rises(@lists, @depths, other) }
 
     for done, next in @lists[stop.id] {
-      invariant @depths.size == @lists.size and are_bounded(@depths)
-      invariant every other in waiting { other.id < @lists.size }
       invariant every other: Stop {
         other == stop or waiting.has(other) or never_rises(@lists, @depths, other)
       }

@@ -29,7 +29,6 @@ pub fn may_meet(a: Spelling, b: Spelling, edit budget: Budget) -> Bool fails Ove
   walk.waiting.reserve(32)
   walk.add(start)
   while walk.waiting.pop() is some(place) {
-    invariant walk.seen.has(start)
     invariant every other in walk.seen {
       walk.waiting.has(other) or is_passed(a, b, walk.seen, other)
     }
@@ -63,13 +62,6 @@ fn Walk.go_on(edit self, a: Spelling, b: Spelling, place: Place, is_slash: Bool)
   (first_from, first_to) = a.next_range_for(place.in_first(), is_slash)
   (second_from, second_to) = b.next_range_for(place.in_second(), is_slash)
   for first in first_from..first_to {
-    invariant @extends(old self)
-    invariant every next: Place {
-      if next.starts_segment == is_slash and may_follow(a, b, place, next) and next.first < first {
-        @seen.has(next)
-      }
-    }
-
     for second in second_from..second_to {
       invariant @extends(old self)
       invariant every next: Place {

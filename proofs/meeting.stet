@@ -46,7 +46,6 @@ proof fn passed_places_meet_nowhere(
       starts_segment: name[0] == '/',
     }
 
-    prove may_follow(a, b, place, next)
     passed_places_meet_nowhere(a, b, seen, next, name[1..])
   }
 }

@@ -92,7 +92,6 @@ proof fn beyond_stays_beyond(ranking: Ranking, stop: Stop, next: Stop, end: Size
     }
   } else {
     link_is_an_exit(ranking, stop, next, links)
-    past_stays_past(ranking.exits, stop, next, end)
   }
 }
 

@@ -201,7 +201,6 @@ proof fn joined_accepts(
     if next < joint {
       joined_accepts(whole, head, tail, joint, head.after(name[0], next), tail_next, name[1..])
     } else {
-      prove name[0] == '/' and tail_next <= joint + tail.steps.size - whole.steps.size
       ending_accepts(whole, tail, joint, tail.after(name[0], tail_next), name[1..])
     }
   }
