@@ -33,3 +33,9 @@ fn listed(matches: [Match<Int>]) -> Text { matches.map(one => one.pattern).join(
 pub fn matches_path(pattern: Str, name: Str) -> Bool {
   path_registry_of([pattern]).lookup(name) is :found(_)
 }
+
+// How the call's failure is shown.
+pub fn message_of<E: Shown>(call: fn() fails E) -> Text {
+  call() catch e { return "{e}" }
+  panic("the call didn't fail")
+}

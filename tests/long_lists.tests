@@ -113,3 +113,21 @@ test "so they are by a preference for a pattern that contains one of them" {
   registry.prefer(named, over: folders)
   expect registry.audit().is_clean() and registry.audit().settled.size == 2
 }
+
+test "two different lists of four dozen folders are audited in full, in any order" {
+  folders = in_braces(List.filled_by(48, n => "folder{n}"))
+  packages = "**/{in_braces(List.filled_by(48, n => "pkg{n}"))}/**"
+  (folder_scripts, package_scripts) = ("**/{folders}/**/*.js", "{packages}/*.js")
+  var patterns: List<Str> = [folder_scripts, packages, package_scripts]
+  for at in 0..2 { patterns.swap(at, each(at..3)) }
+  registry = path_registry_of(patterns)
+
+  // An answer lists its patterns in the order they were added.
+  tying = patterns.filter(pattern => pattern != packages)
+  settled = patterns.filter(pattern => pattern != package_scripts)
+  report = registry.audit()
+  expect report.conflicts is [pair] and (pair.first, pair.second) == (tying[0], tying[1])
+  expect report.settled is [pair] and (pair.first, pair.second) == (settled[0], settled[1])
+  expect report.undecided == []
+  expect answer(registry, "folder3/pkg5/a.js") == "tied {tying.join(" ")}"
+}

@@ -1,5 +1,5 @@
-import narrowest { BadPattern, Duplicate, Registry }
-import ./helpers { answer, costly_a, registry_of }
+import narrowest { Audit, BadPattern, Duplicate, Registry }
+import ./helpers { answer, costly_a, message_of, registry_of }
 
 test "a lookup returns the narrowest match's value" {
   var handlers = Registry<Text>.new()
@@ -77,4 +77,18 @@ test "two patterns can be compared without a registry" {
   expect narrowest.compare("*.tar.gz", "*.gz") == :narrower
   expect narrowest.compare("*.tar.gz", "*.gz", budget: 0) == :undecided
   expect narrowest.compare("*", "[") fails BadPattern { pattern: "[", .. }
+}
+
+test "a duplicate's message names the pattern" {
+  var registry = registry_of(["*.c", "*.h"])
+  expect message_of(() => registry.add("*.c", 2)) == "the pattern *.c has already been added"
+}
+
+test "the empty pattern takes the empty name, and is ranked as any other is" {
+  registry = registry_of(["", "*", "?*"])
+  expect registry.lookup("") is :found(winner) and winner.pattern == ""
+  expect answer(registry, "a") == "found ?*"
+  expect registry.audit() == Audit {}
+  expect registry.hierarchy().map(place => (place.pattern, place.parents))
+    == [("*", []), ("", ["*"]), ("?*", ["*"])]
 }

@@ -1,5 +1,5 @@
 import narrowest { BadPreference, Overlap, UnknownPattern }
-import ./helpers { answer, costly_a, registry_of }
+import ./helpers { answer, costly_a, message_of, registry_of }
 
 test "a preference breaks a tie, and leaves other names alone" {
   var registry = registry_of(["test_*", "*.txt"])
@@ -113,4 +113,22 @@ test "both patterns have to be there" {
   var registry = registry_of(["a*"])
   expect registry.prefer("a*", over: "b*") fails UnknownPattern { pattern: "b*" }
   expect registry.prefer("b*", over: "a*") fails UnknownPattern { pattern: "b*" }
+}
+
+test "two patterns that share no name can be given a preference, but not the reverse as well" {
+  var registry = registry_of(["*.c", "*.h"])
+  expect registry.prefer("*.c", over: "*.h") succeeds
+  expect message_of(() => registry.prefer("*.h", over: "*.c"))
+    == "can't prefer *.h over *.c: it's the same pattern, or is already beaten by it, perhaps through others"
+  expect answer(registry, "a.h") == "found *.h"
+}
+
+test "a refused preference's message names an unknown pattern, or blames the budget" {
+  var registry = registry_of(["*.c", "*.h"])
+  expect message_of(() => registry.prefer("*.c", over: "*.py"))
+    == "the pattern *.py hasn't been added"
+
+  var hurried = registry_of(["*.txt", "test_*"], budget: 10)
+  expect message_of(() => hurried.prefer("*.txt", over: "test_*"))
+    == "can't prefer *.txt over test_*: a comparison exceeded its budget, so that might go against a narrower pattern"
 }
