@@ -186,7 +186,7 @@ pub fn Registry.prefer(edit self, winner: Str, over: Str) fails UnknownPattern |
     }
   }
 
-  claim @ranking.keeps_settled(old @ranking)
+  claim @ranking.keeps_preferred_over_all(old @ranking)
 
   @ranking.prefer(@id_of(winner), @id_of(over)) catch Refusal(reason) {
     fail BadPreference { winner, loser: over, reason }
@@ -236,8 +236,8 @@ pub fn Registry.prefer_over_all(edit self, winner: Str) -> List<Text>
   }
 
   // The winner ties with nothing, and the names that it doesn't match are left alone.
-  claim if succeeds and @ids.get(winner) is some(a) { @ranking.is_settled(a) }
-  claim @ranking.keeps_settled(before)
+  claim if succeeds and @ids.get(winner) is some(a) { @ranking.is_preferred_over_all(a) }
+  claim @ranking.keeps_preferred_over_all(before)
   claim if @ids.get(winner) is some(a) {
     every name: List<Char> {
       before.pattern(a).accepts(name) or @ranking.choose(name) == before.choose(name)

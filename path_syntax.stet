@@ -144,7 +144,7 @@ fn read_segments(text: Str, tokens: [read Token]) -> Spelling fails BadPathPatte
     }
   }
 
-  whole = Spelling { steps, last_gap: gap, is_path: true }
+  whole = Spelling { steps, last_gap: gap, is_for_paths: true }
   prove every name: List<Char> {
     if whole.accepts(name) { spelling.is_path(name) }
   } by {

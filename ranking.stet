@@ -124,7 +124,7 @@ pub fn Ranking.prefer(edit self, winner: Size, loser: Size) fails Refusal {
     some(:undecided) => fails :undecided
   }
 
-  claim @keeps_settled(old self)
+  claim @keeps_preferred_over_all(old self)
 
   spec before = self
   if @is_preferred(winner, loser) { return }
@@ -134,7 +134,7 @@ pub fn Ranking.prefer(edit self, winner: Size, loser: Size) fails Refusal {
   }
 
   @record(winner, loser)
-  proof more_preferences_keep_settled(before, self)
+  proof more_preferences_keep_it_over_all(before, self)
 }
 
 // States a preference over each pattern that needs one, and returns those patterns. They can all be
@@ -155,8 +155,8 @@ pub fn Ranking.prefer_over_all(edit self, winner: Size) -> List<Size> fails Obst
     @needs_preference(winner, loser) and @refusal(winner, loser) == reason
   }
 
-  claim if succeeds { @is_settled(winner) }
-  claim @keeps_settled(old self)
+  claim if succeeds { @is_preferred_over_all(winner) }
+  claim @keeps_preferred_over_all(old self)
   claim every name: List<Char> {
     @pattern(winner).accepts(name) or @choose(name) == (old self).choose(name)
   }
@@ -186,7 +186,7 @@ pub fn Ranking.prefer_over_all(edit self, winner: Size) -> List<Size> fails Obst
     }
   }
 
-  proof more_preferences_keep_settled(before, self)
+  proof more_preferences_keep_it_over_all(before, self)
   prove every id in 0..@size() { not @needs_preference(winner, id) } by {
     more_preferences_add_no_need(before, self, winner, id)
     prove if losers.has(id) { @is_preferred(winner, id) }
@@ -264,14 +264,14 @@ pub spec fn Ranking.is_known_to_win_over(self, a: Size, b: Size) -> Bool {
       or any wider in 0..@size() { @is_known_narrower(a, wider) and @is_preferred(wider, b) })
 }
 
-// Whether this pattern has nothing left to be preferred over.
-pub spec fn Ranking.is_settled(self, winner: Size) -> Bool {
+// Whether this pattern has nothing left to be preferred over, as after `prefer_over_all`.
+pub spec fn Ranking.is_preferred_over_all(self, winner: Size) -> Bool {
   winner < @size() and every id in 0..@size() { not @needs_preference(winner, id) }
 }
 
-pub spec fn Ranking.keeps_settled(self, before: Ranking) -> Bool {
+pub spec fn Ranking.keeps_preferred_over_all(self, before: Ranking) -> Bool {
   every id in 0..before.size() {
-    if before.is_settled(id) { @is_settled(id) }
+    if before.is_preferred_over_all(id) { @is_preferred_over_all(id) }
   }
 }
 
@@ -340,9 +340,9 @@ fn Ranking.first_leading_to(self, starts: [Size], end: Size, links: Links) -> Si
 // are known to lead nowhere, and if this returns false, that's true of the ones that it adds too.
 fn Ranking.explore(self, start: Size, end: Size, links: Links, edit seen: Set<Stop>) -> Bool {
   require start < @size() and end < @size()
-  proved require every stop in seen { @is_passed(seen, stop, end, links) }
+  proved require every stop in seen { @is_dead_end(seen, stop, end, links) }
   claim result == @leads_to(start, end, links)
-  claim result or every stop in seen { @is_passed(seen, stop, end, links) }
+  claim result or every stop in seen { @is_dead_end(seen, stop, end, links) }
 
   first = Stop { id: start }
   if @is_too_deep(first, end) {
@@ -359,7 +359,7 @@ fn Ranking.explore(self, start: Size, end: Size, links: Links, edit seen: Set<St
     invariant seen.has(first)
     invariant every other in trail { @is_on_the_way(seen, other, start, end, links) }
     invariant every other in seen {
-      is_in_trail(trail, other) or @is_passed(seen, other, end, links)
+      is_in_trail(trail, other) or @is_dead_end(seen, other, end, links)
     }
 
     prove @is_on_the_way(seen, visit, start, end, links)
@@ -375,7 +375,7 @@ fn Ranking.explore(self, start: Size, end: Size, links: Links, edit seen: Set<St
         link_is_an_exit(self, stop, next, links)
       }
 
-      prove @is_passed(seen, stop, end, links)
+      prove @is_dead_end(seen, stop, end, links)
       continue
     }
 

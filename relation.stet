@@ -150,7 +150,7 @@ fn find_name(query: Query, edit budget: Budget) -> List<Char>? fails OverBudget 
     excluded.push(spelling)
   }
 
-  are_paths = query.first.is_path and query.second.is_path
+  are_paths = query.first.is_for_paths and query.second.is_for_paths
   if are_paths and not may_meet(query.first, query.second, edit budget) { return none }
   find_name_by_trial(Query { ..query, excluded }, edit budget)
 }

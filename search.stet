@@ -202,9 +202,9 @@ fn Query.next_sets(self, state: State) -> List<read CharSet> {
 }
 
 fn Query.minds_slashes(self, state: State) -> Bool {
-  @first.is_path
-    or @second.is_path
-    or state.excluded.any(thread => @excluded[thread.spelling].is_path)
+  @first.is_for_paths
+    or @second.is_for_paths
+    or state.excluded.any(thread => @excluded[thread.spelling].is_for_paths)
 }
 
 fn Query.add_moves(self, state: State, char: Char, edit moves: List<Move>) {

@@ -36,7 +36,7 @@ test "a search that runs out of budget gives no answer" {
   expect find("test_*", "*.txt", [], each(0, 20)) fails OverBudget {}
 }
 
-fn only_a_gap(gap: Gap) -> Spelling { Spelling { steps: [], last_gap: gap, is_path: true } }
+fn only_a_gap(gap: Gap) -> Spelling { Spelling { steps: [], last_gap: gap, is_for_paths: true } }
 
 test "a search of paths finds a path, and tries a slash that no spelling mentions" {
   (anything, one_segment) = (only_a_gap(:anything), only_a_gap(:in_segment))

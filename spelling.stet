@@ -11,13 +11,13 @@ pub type Gap = nothing | in_segment | folders | anything
 // A step matches one character, which may have a gap before it.
 pub data Step { gap: Gap, chars: CharSet }
 
-pub data Spelling { steps: List<Step>, last_gap: Gap, is_path: Bool = false }
+pub data Spelling { steps: List<Step>, last_gap: Gap, is_for_paths: Bool = false }
 
 // `at` is the number of steps that have been matched. Folding each gap into a position means that
 // every move reads exactly one character. Only a path has segments to start.
 pub data Position { at: Size, starts_segment: Bool }
 
-pub fn Spelling.start(self) -> Position { Position { at: 0, starts_segment: @is_path } }
+pub fn Spelling.start(self) -> Position { Position { at: 0, starts_segment: @is_for_paths } }
 
 pub fn Spelling.is_end(self, position: Position) -> Bool {
   position.at == @steps.size and not position.starts_segment
@@ -27,14 +27,14 @@ fn Spelling.gap(self, at: Size) -> Gap {
   if at < @steps.size { @steps[at].gap } else if at == @steps.size { @last_gap } else { :nothing }
 }
 
-fn Spelling.has_star(self, at: Size) -> Bool {
+fn Spelling.has_gap(self, at: Size) -> Bool {
   if at < @steps.size { return @steps[at].gap is not :nothing }
   at == @steps.size and @last_gap is not :nothing
 }
 
 // Whether the gap here can take any character that a name may go on with.
 pub fn Spelling.has_open_gap(self, at: Size) -> Bool {
-  @has_star(at) and not (@is_path and @gap(at) is :in_segment)
+  @has_gap(at) and not (@is_for_paths and @gap(at) is :in_segment)
 }
 
 // Whether the next step's set has this character.
@@ -42,11 +42,11 @@ fn Spelling.allows(self, at: Size, char: Char) -> Bool {
   at < @steps.size and @steps[at].chars.has(char)
 }
 
-fn Spelling.is_separator(self, char: Char) -> Bool { @is_path and char == '/' }
+fn Spelling.is_separator(self, char: Char) -> Bool { @is_for_paths and char == '/' }
 
 // Whether the gap can take this character. No segment is empty.
 pub fn Spelling.skips(self, position: Position, char: Char) -> Bool {
-  if not @is_separator(char) { return @has_star(position.at) }
+  if not @is_separator(char) { return @has_gap(position.at) }
   @has_open_gap(position.at) and not position.starts_segment
 }
 
@@ -55,7 +55,7 @@ pub fn Spelling.skips(self, position: Position, char: Char) -> Bool {
 pub fn Spelling.takes(self, position: Position, char: Char) -> Bool {
   if not @allows(position.at, char) { return false }
   step = @steps[position.at]
-  if @is_path and step.gap is :folders and not position.starts_segment { return false }
+  if @is_for_paths and step.gap is :folders and not position.starts_segment { return false }
   not @is_separator(char) or (step.chars is :literal(_) and not position.starts_segment)
 }
 
@@ -86,7 +86,7 @@ pub fn Spelling.next_range_for(self, position: Position, is_slash: Bool) -> (Siz
   may_take = @steps.get(at) is some(step)
     and step.chars is not :literal('/')
     and (step.gap is not :folders or position.starts_segment)
-  (if @has_star(at) { at } else { at + 1 }, if may_take { at + 2 } else { at + 1 })
+  (if @has_gap(at) { at } else { at + 1 }, if may_take { at + 2 } else { at + 1 })
 }
 
 // The definition of a match, on which all of the package's claims rest.
@@ -136,7 +136,7 @@ pub inline fn Spelling.matches(self, name: [Char]) -> Bool {
   if not (@may_end_like(name) and @fits(name)) { return false }
 
   // Retrying only the latest star isn't enough once a star can't take a slash.
-  not @is_path or threads.matches([self], name)
+  not @is_for_paths or threads.matches([self], name)
 }
 
 // Whether the name would match if slashes were ordinary, and each gap were a star.
@@ -148,12 +148,12 @@ fn Spelling.fits(self, name: [Char]) -> Bool {
   var star: Size? = none
   while used < name.size {
     invariant at <= @steps.size and at <= used <= name.size
-    invariant if star is some(last) { last <= at and @has_star(last) }
+    invariant if star is some(last) { last <= at and @has_gap(last) }
     invariant @fits_from(0, name)
       == (@fits_from(at, name[used..]) or @retry_fits(star, at, name, used))
     decreases (name.size - (used - at), @steps.size - at)
 
-    if @has_star(at) {
+    if @has_gap(at) {
       proof if star is some(last) and used - (at - last) < name.size {
         star_catches_up(self, last, at, name[used - (at - last) + 1..])
       }
@@ -178,7 +178,7 @@ fn Spelling.fits(self, name: [Char]) -> Bool {
   at == @steps.size
 }
 
-// A quick test of the steps after the last star, which is where most names fail.
+// A quick test of the steps after the last gap, which is where most names fail.
 inline fn Spelling.may_end_like(self, name: [Char]) -> Bool {
   claim result or not @fits_from(0, name)
 
@@ -187,12 +187,12 @@ inline fn Spelling.may_end_like(self, name: [Char]) -> Bool {
     return false
   }
 
-  if @has_star(@steps.size) { return true }
+  if @has_gap(@steps.size) { return true }
   for back in 0..@steps.size {
     at = @steps.size - 1 - back
     proof tail_lines_up(self, 0, at, name)
     if not @allows(at, name[name.size - 1 - back]) { return false }
-    if @has_star(at) { break }
+    if @has_gap(at) { break }
   }
 
   true
@@ -235,7 +235,7 @@ fn Spelling.starts_differently(self, other: Spelling) -> Bool {
   }
 
   for at in 0..min(@steps.size, other.steps.size) {
-    if @has_star(at) or other.has_star(at) { break }
+    if @has_gap(at) or other.has_gap(at) { break }
     if @steps[at].chars.plainly_avoids(other.steps[at].chars) {
       prove every name: List<Char> { not (@fits_from(0, name) and other.fits_from(0, name)) } by {
         head_lines_up(self, 0, at, name)
@@ -255,11 +255,11 @@ fn Spelling.ends_differently(self, other: Spelling) -> Bool {
   }
 
   for back in 0..min(@steps.size, other.steps.size) {
-    invariant @is_starless(@steps.size - back + 1, @steps.size + 1)
-    invariant other.is_starless(other.steps.size - back + 1, other.steps.size + 1)
+    invariant @is_gapless(@steps.size - back + 1, @steps.size + 1)
+    invariant other.is_gapless(other.steps.size - back + 1, other.steps.size + 1)
 
     (at, other_at) = (@steps.size - 1 - back, other.steps.size - 1 - back)
-    if @has_star(at + 1) or other.has_star(other_at + 1) { break }
+    if @has_gap(at + 1) or other.has_gap(other_at + 1) { break }
     if @steps[at].chars.plainly_avoids(other.steps[other_at].chars) {
       prove every name: List<Char> { not (@fits_from(0, name) and other.fits_from(0, name)) } by {
         tail_lines_up(self, 0, at, name)
@@ -314,7 +314,7 @@ pub fn Spelling.is_ending_of(self, other: Spelling) -> Bool {
     }
   }
 
-  if not (@is_path and @ends_as(other, 0)) { return false }
+  if not (@is_for_paths and @ends_as(other, 0)) { return false }
   prove every name: List<Char> {
     if other.accepts(name) { @accepts(name) }
   } by {
@@ -327,8 +327,8 @@ pub fn Spelling.is_ending_of(self, other: Spelling) -> Bool {
 fn Spelling.starts_as(self, head: Spelling, joint: Size) -> Bool {
   proved require joint <= @steps.size
 
-  @is_path
-    and head.is_path
+  @is_for_paths
+    and head.is_for_paths
     and joint <= head.steps.size
     and every at in 0..joint { @steps[at] == head.steps[at] }
 }
@@ -338,7 +338,7 @@ fn Spelling.ends_as(self, tail: Spelling, joint: Size) -> Bool {
   proved require joint <= @steps.size
 
   shift = tail.steps.size - @steps.size
-  tail.is_path
+  tail.is_for_paths
     and joint + shift >= 0
     and @has_open_gap(joint)
     and (@gap(joint) is :anything or @gap(joint) == tail.gap(joint + shift))

@@ -19,7 +19,7 @@ test "a spelling with no steps matches the empty name, or with a star every name
 }
 
 fn path_spelling(steps: List<Step>, last_gap: Gap = :nothing) -> Spelling {
-  Spelling { steps, last_gap, is_path: true }
+  Spelling { steps, last_gap, is_for_paths: true }
 }
 
 test "a path's spelling only matches paths" {

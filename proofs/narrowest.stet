@@ -74,19 +74,20 @@ pub proof fn every_example_is_a_path(registry: Registry<Int, Paths>) {
   }
 }
 
-// `prefer_over_all` leaves its pattern settled, and later preferences keep it so.
+// A pattern that's preferred over all is in no tie, and later preferences keep it so. This law's
+// name is public, so it stays, though everywhere else it's an audit's pair that is settled.
 pub proof fn settled_pattern_is_never_in_a_tie<Style: Syntax>(
   registry: Registry<Int, Style>,
   winner: Str,
   name: Str,
 ) {
   claim if registry.ids.get(winner) is some(id)
-      and registry.ranking.is_settled(id)
+      and registry.ranking.is_preferred_over_all(id)
       and registry.lookup(name) returns answer {
     answer is :found(_) or not offers(answer, winner)
   }
 
-  if registry.ids.get(winner) is some(id) and registry.ranking.is_settled(id) {
-    ranking.settled_pattern_never_ties(registry.ranking, id, name.char_list())
+  if registry.ids.get(winner) is some(id) and registry.ranking.is_preferred_over_all(id) {
+    ranking.preferred_over_all_never_ties(registry.ranking, id, name.char_list())
   }
 }

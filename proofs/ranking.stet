@@ -24,7 +24,7 @@ spec fn Ranking.reaches(self, start: Size, end: Stop, links: Links) -> Bool {
 }
 
 // Whether this stop isn't the end, and every stop that it links to is seen or too deep.
-spec fn Ranking.is_passed(self, seen: Set<Stop>, stop: Stop, end: Size, links: Links) -> Bool {
+spec fn Ranking.is_dead_end(self, seen: Set<Stop>, stop: Stop, end: Size, links: Links) -> Bool {
   stop.id != end and every next: Stop {
     if @is_link(stop, next, links) { seen.has(next) or @is_too_deep(next, end) }
   }
@@ -134,7 +134,7 @@ proof fn beyond_leads_nowhere(
 
   require start < ranking.size()
   require seen.has(Stop { id: start }) or ranking.is_too_deep(Stop { id: start }, end)
-  require every stop in seen { ranking.is_passed(seen, stop, end, links) }
+  require every stop in seen { ranking.is_dead_end(seen, stop, end, links) }
 
   claim not ranking.leads_to(start, end, links)
 
@@ -334,13 +334,13 @@ proof fn more_preferences_add_no_need(before: Ranking, after: Ranking, winner: S
   }
 }
 
-proof fn more_preferences_keep_settled(before: Ranking, after: Ranking) {
+proof fn more_preferences_keep_it_over_all(before: Ranking, after: Ranking) {
   require identical(after.entries, before.entries)
   require every pair: (Size, Size) {
     if before.is_preferred(pair.0, pair.1) { after.is_preferred(pair.0, pair.1) }
   }
 
-  claim after.keeps_settled(before)
+  claim after.keeps_preferred_over_all(before)
 
   prove every winner in 0..before.size() {
     every id in 0..before.size() {
@@ -349,21 +349,21 @@ proof fn more_preferences_keep_settled(before: Ranking, after: Ranking) {
   }
 }
 
-proof fn settled_leader_is_alone(ranking: Ranking, winner: Size, other: Size, name: List<Char>) {
-  require ranking.is_settled(winner)
+proof fn leader_over_all_is_alone(ranking: Ranking, winner: Size, other: Size, name: List<Char>) {
+  require ranking.is_preferred_over_all(winner)
   require ranking.is_leader(winner, name) and ranking.is_leader(other, name)
   claim other == winner
 
   prove not ranking.needs_preference(winner, other)
 }
 
-pub proof fn settled_pattern_never_ties(ranking: Ranking, winner: Size, name: List<Char>) {
-  require ranking.is_settled(winner)
+pub proof fn preferred_over_all_never_ties(ranking: Ranking, winner: Size, name: List<Char>) {
+  require ranking.is_preferred_over_all(winner)
   claim if ranking.choose(name) is :tied(ids) | :undecided(ids) { not ids.has(winner) }
 
   if ranking.choose(name) is :tied(ids) | :undecided(ids) and ids.has(winner) {
-    settled_leader_is_alone(ranking, winner, ids[0], name)
-    settled_leader_is_alone(ranking, winner, ids[1], name)
+    leader_over_all_is_alone(ranking, winner, ids[0], name)
+    leader_over_all_is_alone(ranking, winner, ids[1], name)
   }
 }
 

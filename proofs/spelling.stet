@@ -6,14 +6,14 @@ spec fn Spelling.fits_from(self, at: Size, name: [Char]) -> Bool {
   decreases name.size
 
   if name.is_empty() { return at == @steps.size }
-  (@has_star(at) and @fits_from(at, name[1..]))
+  (@has_gap(at) and @fits_from(at, name[1..]))
     or (@allows(at, name[0]) and @fits_from(at + 1, name[1..]))
 }
 
 // The rules for paths only ever take matches away.
 proof fn accepting_needs_a_fit(spelling: Spelling, position: Position, name: [Char]) {
   claim if spelling.accepts_from(position, name) { spelling.fits_from(position.at, name) }
-  claim if not (spelling.is_path or position.starts_segment) {
+  claim if not (spelling.is_for_paths or position.starts_segment) {
     spelling.accepts_from(position, name) == spelling.fits_from(position.at, name)
   }
 
@@ -41,7 +41,7 @@ proof fn needs_a_char_per_step(spelling: Spelling, at: Size, name: [Char]) {
 // Whatever matches from before a star also matches from the star, even if it has read up to one
 // character for each step between them.
 proof fn star_catches_up(spelling: Spelling, at: Size, star: Size, name: [Char]) {
-  require at <= star and spelling.has_star(star)
+  require at <= star and spelling.has_gap(star)
   claim if spelling.fits_from(at, name) {
     star - at <= name.size
       and every used in 0..=star - at { spelling.fits_from(star, name[used..]) }
@@ -72,13 +72,13 @@ pub proof fn open_gap_covers_earlier(spelling: Spelling, inner: Position, at: Si
   }
 }
 
-spec fn Spelling.is_starless(self, start: Int, end: Int) -> Bool {
-  every at in 0..=@steps.size { not (start <= at < end and @has_star(at)) }
+spec fn Spelling.is_gapless(self, start: Int, end: Int) -> Bool {
+  every at in 0..=@steps.size { not (start <= at < end and @has_gap(at)) }
 }
 
-// Before the first star, each step reads the character at its own position.
+// Before the first gap, each step reads the character at its own position.
 proof fn head_lines_up(spelling: Spelling, at: Size, step: Size, name: [Char]) {
-  require at <= step < spelling.steps.size, spelling.is_starless(at, step + 1)
+  require at <= step < spelling.steps.size, spelling.is_gapless(at, step + 1)
   claim if spelling.fits_from(at, name) {
     step - at < name.size and spelling.allows(step, name[step - at])
   }
@@ -88,9 +88,9 @@ proof fn head_lines_up(spelling: Spelling, at: Size, step: Size, name: [Char]) {
   if at < step and not name.is_empty() { head_lines_up(spelling, at + 1, step, name[1..]) }
 }
 
-// After the last star the same is true, counting from the end.
+// After the last gap the same is true, counting from the end.
 proof fn tail_lines_up(spelling: Spelling, at: Size, step: Size, name: [Char]) {
-  require at <= step < spelling.steps.size, spelling.is_starless(step + 1, spelling.steps.size + 1)
+  require at <= step < spelling.steps.size, spelling.is_gapless(step + 1, spelling.steps.size + 1)
   claim if spelling.fits_from(at, name) {
     spelling.steps.size - step <= name.size
       and spelling.allows(step, name[name.size - (spelling.steps.size - step)])
@@ -109,12 +109,12 @@ proof fn tail_lines_up(spelling: Spelling, at: Size, step: Size, name: [Char]) {
 }
 
 proof fn tail_has_a_fixed_size(spelling: Spelling, at: Size, name: [Char]) {
-  require at <= spelling.steps.size, spelling.is_starless(at, spelling.steps.size + 1)
+  require at <= spelling.steps.size, spelling.is_gapless(at, spelling.steps.size + 1)
   claim if spelling.fits_from(at, name) { name.size == spelling.steps.size - at }
 }
 
 proof fn no_segment_is_empty(spelling: Spelling, position: Position, name: [Char]) {
-  require spelling.is_path
+  require spelling.is_for_paths
   claim if spelling.accepts_from(position, name) {
     (if name.is_empty() { not position.starts_segment } else { name[name.size - 1] != '/' })
       and (not position.starts_segment or name[0] != '/')
@@ -132,14 +132,14 @@ proof fn no_segment_is_empty(spelling: Spelling, position: Position, name: [Char
 }
 
 pub proof fn accepts_only_paths(spelling: Spelling, name: [Char]) {
-  require spelling.is_path
+  require spelling.is_for_paths
   claim if spelling.accepts(name) { is_path(name) }
 
   no_segment_is_empty(spelling, spelling.start(), name)
 }
 
 pub proof fn star_accepts_everything(spelling: Spelling, name: [Char]) {
-  require spelling.steps.is_empty() and spelling.last_gap is :anything and not spelling.is_path
+  require spelling.steps.is_empty() and spelling.last_gap is :anything and not spelling.is_for_paths
   claim spelling.accepts(name)
   decreases name.size
 
@@ -156,7 +156,7 @@ proof fn ending_accepts(
 ) {
   spec at = max(joint, position.at + whole.steps.size - tail.steps.size)
 
-  require joint <= whole.steps.size and whole.is_path and whole.ends_as(tail, joint)
+  require joint <= whole.steps.size and whole.is_for_paths and whole.ends_as(tail, joint)
   require position.at <= tail.steps.size
 
   claim if tail.accepts_from(position, name) {
