@@ -6,6 +6,7 @@ import ./budget { Budget, OverBudget }
 import ./pattern { Pattern }
 import ./ranking { Ranking, undecided_means_too_hard }
 import ./relation { are_disjoint, is_example, is_narrower }
+import ./shortcuts { in_any_folder }
 import ./spelling { Spelling }
 
 // Each Text is a name that both patterns match.
@@ -277,12 +278,12 @@ fn find_escape(a: Pattern, b: Pattern, excluded: [Spelling], edit budget: Budget
   claim fails == Budget.spend failed OverBudget
 
   if min(a.spellings().size, b.spellings().size) >= long_list {
-    if b.in_any_folder() is some(wider)
+    if in_any_folder(b) is some(wider)
         and relation.find_example(a, wider, excluded, edit budget) is none {
       return none
     }
 
-    if a.in_any_folder() is some(wider)
+    if in_any_folder(a) is some(wider)
         and relation.find_example(wider, b, excluded, edit budget) is none {
       return none
     }

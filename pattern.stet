@@ -31,20 +31,6 @@ pub fn Pattern.matches(self, name: [Char]) -> Bool {
   }
 }
 
-// A wider pattern of one spelling, if all of these are for the same files in different folders.
-// It's
-// **/*.c for {src,lib}/**/*.c.
-pub fn Pattern.in_any_folder(self) -> Pattern? {
-  claim if result is some(wider) {
-    every name: List<Char> {
-      if @accepts(name) { wider.accepts(name) }
-    }
-  }
-
-  ending = (try @spellings().first()).last_segment()
-  if @spellings().all(spelling => ending.is_ending_of(spelling)) { :single([ending]) } else { none }
-}
-
 // An arbitrary order, in which one of any two different patterns comes first.
 pub fn Pattern.sorts_before(self, other: Pattern) -> Bool {
   for at in 0..min(@spellings().size, other.spellings().size) {

@@ -1,8 +1,8 @@
 // Compares the names that two patterns match.
 import ./budget { Budget, OverBudget }
-import ./meeting { may_meet }
 import ./pattern { Pattern }
 import ./search { Query }
+import ./shortcuts { differ_at_an_end, joins, may_meet, plainly_differ, quick_tests_per_unit }
 import ./spelling { Spelling, star_accepts_everything }
 
 // How one pattern stands to another. Each Text is an example name that matches both.
@@ -65,7 +65,7 @@ pub spec fn is_too_hard(a: Pattern, b: Pattern, units: Size) -> Bool {
 fn decide(a: Pattern, b: Pattern, edit budget: Budget) -> Relation fails OverBudget {
   claim if succeeds { holds(result, a, b) and result is not :undecided }
 
-  if a.spellings() is [first] and b.spellings() is [second] and first.differs_at_an_end(second) {
+  if a.spellings() is [first] and b.spellings() is [second] and differ_at_an_end(first, second) {
     return :disjoint
   }
 
@@ -143,7 +143,7 @@ fn find_name(query: Query, edit budget: Budget) -> List<Char>? fails OverBudget 
     if plainly_differ(query.second, spelling, edit budget) { continue }
 
     // What was paid for those two tests covers these as well.
-    if spelling.joins(query.first, query.second) or spelling.joins(query.second, query.first) {
+    if joins(spelling, query.first, query.second) or joins(spelling, query.second, query.first) {
       return none
     }
 
@@ -179,19 +179,6 @@ fn find_name_by_trial(query: Query, edit budget: Budget) -> List<Char>? fails Ov
   }
 
   query.find_name(edit budget)
-}
-
-// A test here takes a small part of the time that one does in a search.
-const quick_tests_per_unit = 16
-
-// This has to be paid for, since two patterns can have a million pairs of spellings.
-fn plainly_differ(a: Spelling, b: Spelling, edit budget: Budget) -> Bool fails OverBudget {
-  claim if succeeds and result {
-    every name: List<Char> { not (a.accepts(name) and b.accepts(name)) }
-  }
-
-  budget.spend(1 + (a.weight() + b.weight()) / quick_tests_per_unit)
-  a.differs_at_an_end(b)
 }
 
 fn find_taker(spellings: [Spelling], name: [Char], edit budget: Budget) -> read Spelling?

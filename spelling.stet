@@ -23,11 +23,11 @@ pub fn Spelling.is_end(self, position: Position) -> Bool {
   position.at == @steps.size and not position.starts_segment
 }
 
-fn Spelling.gap(self, at: Size) -> Gap {
+pub fn Spelling.gap(self, at: Size) -> Gap {
   if at < @steps.size { @steps[at].gap } else if at == @steps.size { @last_gap } else { :nothing }
 }
 
-fn Spelling.has_gap(self, at: Size) -> Bool {
+pub fn Spelling.has_gap(self, at: Size) -> Bool {
   if at < @steps.size { return @steps[at].gap is not :nothing }
   at == @steps.size and @last_gap is not :nothing
 }
@@ -38,7 +38,7 @@ pub fn Spelling.has_open_gap(self, at: Size) -> Bool {
 }
 
 // Whether the next step's set has this character.
-fn Spelling.allows(self, at: Size, char: Char) -> Bool {
+pub fn Spelling.allows(self, at: Size, char: Char) -> Bool {
   at < @steps.size and @steps[at].chars.has(char)
 }
 
@@ -210,141 +210,4 @@ pub fn Spelling.sorts_before(self, other: Spelling) -> Bool {
   }
 
   (@steps.size, Int(@last_gap)) < (other.steps.size, Int(other.last_gap))
-}
-
-// Whether two spellings plainly start or end differently, as *.c and *.h do. Most pairs in a
-// registry do, and this is far quicker than a search.
-pub fn Spelling.differs_at_an_end(self, other: Spelling) -> Bool {
-  claim if result {
-    every name: List<Char> { not (@accepts(name) and other.accepts(name)) }
-  }
-
-  prove every name: List<Char> {
-    if @accepts(name) and other.accepts(name) { @fits_from(0, name) and other.fits_from(0, name) }
-  } by {
-    accepting_needs_a_fit(self, @start(), name)
-    accepting_needs_a_fit(other, other.start(), name)
-  }
-
-  @starts_differently(other) or @ends_differently(other)
-}
-
-fn Spelling.starts_differently(self, other: Spelling) -> Bool {
-  claim if result {
-    every name: List<Char> { not (@fits_from(0, name) and other.fits_from(0, name)) }
-  }
-
-  for at in 0..min(@steps.size, other.steps.size) {
-    if @has_gap(at) or other.has_gap(at) { break }
-    if @steps[at].chars.plainly_avoids(other.steps[at].chars) {
-      prove every name: List<Char> { not (@fits_from(0, name) and other.fits_from(0, name)) } by {
-        head_lines_up(self, 0, at, name)
-        head_lines_up(other, 0, at, name)
-      }
-
-      return true
-    }
-  }
-
-  false
-}
-
-fn Spelling.ends_differently(self, other: Spelling) -> Bool {
-  claim if result {
-    every name: List<Char> { not (@fits_from(0, name) and other.fits_from(0, name)) }
-  }
-
-  for back in 0..min(@steps.size, other.steps.size) {
-    invariant @is_gapless(@steps.size - back + 1, @steps.size + 1)
-    invariant other.is_gapless(other.steps.size - back + 1, other.steps.size + 1)
-
-    (at, other_at) = (@steps.size - 1 - back, other.steps.size - 1 - back)
-    if @has_gap(at + 1) or other.has_gap(other_at + 1) { break }
-    if @steps[at].chars.plainly_avoids(other.steps[other_at].chars) {
-      prove every name: List<Char> { not (@fits_from(0, name) and other.fits_from(0, name)) } by {
-        tail_lines_up(self, 0, at, name)
-        tail_lines_up(other, 0, other_at, name)
-      }
-
-      return true
-    }
-  }
-
-  false
-}
-
-// Whether this is the start of one spelling, and then the file names of another in any folder below
-// that, as src/**/*.c is of src/** and **/*.c. That's how most overlaps of paths are settled, and
-// this is far quicker than a search.
-pub fn Spelling.joins(self, head: Spelling, tail: Spelling) -> Bool {
-  claim if result {
-    every name: List<Char> {
-      if head.accepts(name) and tail.accepts(name) { @accepts(name) }
-    }
-  }
-
-  slash = @steps.find_last_where(step => step.chars is :literal('/')) else return false
-  joint = slash + 1
-  if not (@starts_as(head, joint) and @ends_as(tail, joint)) { return false }
-  prove every name: List<Char> {
-    if head.accepts(name) and tail.accepts(name) { @accepts(name) }
-  } by {
-    joined_accepts(self, head, tail, joint, head.start(), 0, name)
-  }
-
-  true
-}
-
-// The last segment by itself, which is **/*.c for src/**/*.c.
-pub fn Spelling.last_segment(self) -> Spelling {
-  start = if @steps.find_last_where(step => step.chars is :literal('/')) is some(slash) {
-    slash + 1
-  } else {
-    0
-  }
-
-  Spelling { ..self, steps: copy @steps[start..] }
-}
-
-// Whether this is one segment in any folder, and the other plainly ends with it.
-pub fn Spelling.is_ending_of(self, other: Spelling) -> Bool {
-  claim if result {
-    every name: List<Char> {
-      if other.accepts(name) { @accepts(name) }
-    }
-  }
-
-  if not (@is_for_paths and @ends_as(other, 0)) { return false }
-  prove every name: List<Char> {
-    if other.accepts(name) { @accepts(name) }
-  } by {
-    ending_accepts(self, other, 0, other.start(), name)
-  }
-
-  true
-}
-
-fn Spelling.starts_as(self, head: Spelling, joint: Size) -> Bool {
-  proved require joint <= @steps.size
-
-  @is_for_paths
-    and head.is_for_paths
-    and joint <= head.steps.size
-    and every at in 0..joint { @steps[at] == head.steps[at] }
-}
-
-// Whether the gap at the joint is open, and the rest is one segment that ends as the tail does.
-fn Spelling.ends_as(self, tail: Spelling, joint: Size) -> Bool {
-  proved require joint <= @steps.size
-
-  shift = tail.steps.size - @steps.size
-  tail.is_for_paths
-    and joint + shift >= 0
-    and @has_open_gap(joint)
-    and (@gap(joint) is :anything or @gap(joint) == tail.gap(joint + shift))
-    and every at in joint..@steps.size {
-      @steps[at].chars == tail.steps[at + shift].chars
-        and @gap(at + 1) == tail.gap(at + 1 + shift)
-        and not @has_open_gap(at + 1)
-    }
 }

@@ -1,5 +1,3 @@
-import ./syntax
-
 fn letter(char: Char, gap: Gap = :nothing) -> Step { Step { gap, chars: :literal(char) } }
 
 test "a star gives back what the rest of the spelling needs" {
@@ -43,21 +41,4 @@ test "only a literal matches a path's slash" {
   any_char = Step { gap: :nothing, chars: :outside([]) }
   expect path_spelling([letter('a'), letter('/'), letter('b')]).matches("a/b".char_list())
   expect not path_spelling([letter('a'), any_char, letter('b')]).matches("a/b".char_list())
-}
-
-fn joins(whole: Str, head: Str, tail: Str) -> Bool {
-  parsed = [whole, head, tail].map(text => syntax.parse_path(text).spellings()[0])
-  parsed[0].joins(parsed[1], parsed[2])
-}
-
-test "a spelling joins one's folders to the file names that another ends with" {
-  expect joins("src/**/*.c", "src/**", each("**/*.c", "**/*.test.c", "*/lib/main.c"))
-  expect joins("**/src/**/Makefile", "**/src/**/*", "**/lib/**/Makefile")
-}
-
-test "it doesn't if it could miss a path that they share" {
-  expect not joins("src/*.c", "src/**", "**/*.c")
-  expect not joins("src/**/Makefile", "src/**", "**/*Makefile")
-  expect not joins("src/**/src/*.c", "src/**", "**/src/*.c")
-  expect not joins("src/**/*.c", each("**/src/**", "src*/**"), "**/*.c")
 }

@@ -2,7 +2,7 @@
 part of spelling
 
 // Whether the name would match if slashes were ordinary, and each gap were a star.
-spec fn Spelling.fits_from(self, at: Size, name: [Char]) -> Bool {
+pub spec fn Spelling.fits_from(self, at: Size, name: [Char]) -> Bool {
   decreases name.size
 
   if name.is_empty() { return at == @steps.size }
@@ -11,7 +11,7 @@ spec fn Spelling.fits_from(self, at: Size, name: [Char]) -> Bool {
 }
 
 // The rules for paths only ever take matches away.
-proof fn accepting_needs_a_fit(spelling: Spelling, position: Position, name: [Char]) {
+pub proof fn accepting_needs_a_fit(spelling: Spelling, position: Position, name: [Char]) {
   claim if spelling.accepts_from(position, name) { spelling.fits_from(position.at, name) }
   claim if not (spelling.is_for_paths or position.starts_segment) {
     spelling.accepts_from(position, name) == spelling.fits_from(position.at, name)
@@ -72,24 +72,12 @@ pub proof fn open_gap_covers_earlier(spelling: Spelling, inner: Position, at: Si
   }
 }
 
-spec fn Spelling.is_gapless(self, start: Int, end: Int) -> Bool {
+pub spec fn Spelling.is_gapless(self, start: Int, end: Int) -> Bool {
   every at in 0..=@steps.size { not (start <= at < end and @has_gap(at)) }
 }
 
-// Before the first gap, each step reads the character at its own position.
-proof fn head_lines_up(spelling: Spelling, at: Size, step: Size, name: [Char]) {
-  require at <= step < spelling.steps.size, spelling.is_gapless(at, step + 1)
-  claim if spelling.fits_from(at, name) {
-    step - at < name.size and spelling.allows(step, name[step - at])
-  }
-
-  decreases name.size
-
-  if at < step and not name.is_empty() { head_lines_up(spelling, at + 1, step, name[1..]) }
-}
-
-// After the last gap the same is true, counting from the end.
-proof fn tail_lines_up(spelling: Spelling, at: Size, step: Size, name: [Char]) {
+// After the last gap, each step reads the character at its own position, counting from the end.
+pub proof fn tail_lines_up(spelling: Spelling, at: Size, step: Size, name: [Char]) {
   require at <= step < spelling.steps.size, spelling.is_gapless(step + 1, spelling.steps.size + 1)
   claim if spelling.fits_from(at, name) {
     spelling.steps.size - step <= name.size
@@ -144,64 +132,4 @@ pub proof fn star_accepts_everything(spelling: Spelling, name: [Char]) {
   decreases name.size
 
   if not name.is_empty() { star_accepts_everything(spelling, name[1..]) }
-}
-
-// While the tail is short of the part that they share, the open gap waits for it.
-proof fn ending_accepts(
-  whole: Spelling,
-  tail: Spelling,
-  joint: Size,
-  position: Position,
-  name: [Char],
-) {
-  spec at = max(joint, position.at + whole.steps.size - tail.steps.size)
-
-  require joint <= whole.steps.size and whole.is_for_paths and whole.ends_as(tail, joint)
-  require position.at <= tail.steps.size
-
-  claim if tail.accepts_from(position, name) {
-    whole.accepts_from(Position { ..position, at }, name)
-  }
-
-  decreases name.size
-
-  if tail.accepts_from(position, name) and not name.is_empty() {
-    ending_accepts(whole, tail, joint, tail.after(name[0], tail.next_at(position, name)), name[1..])
-  }
-}
-
-// The head's part ends with a slash, so the tail can't have begun its last segment by then.
-proof fn joined_accepts(
-  whole: Spelling,
-  head: Spelling,
-  tail: Spelling,
-  joint: Size,
-  position: Position,
-  tail_at: Size,
-  name: [Char],
-) {
-  spec in_tail = Position { ..position, at: tail_at }
-
-  require position.at < joint <= whole.steps.size and tail_at <= tail.steps.size
-  require whole.starts_as(head, joint) and whole.ends_as(tail, joint)
-  require every at in joint - 1..whole.steps.size {
-    (whole.steps[at].chars is :literal('/')) == (at < joint)
-  }
-
-  claim if head.accepts_from(position, name) and tail.accepts_from(in_tail, name) {
-    whole.accepts_from(position, name)
-  }
-
-  decreases name.size
-
-  if head.accepts_from(position, name)
-      and tail.accepts_from(in_tail, name)
-      and not name.is_empty() {
-    (next, tail_next) = (head.next_at(position, name), tail.next_at(in_tail, name))
-    if next < joint {
-      joined_accepts(whole, head, tail, joint, head.after(name[0], next), tail_next, name[1..])
-    } else {
-      ending_accepts(whole, tail, joint, tail.after(name[0], tail_next), name[1..])
-    }
-  }
 }

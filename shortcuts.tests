@@ -4,6 +4,22 @@ import ./syntax
 
 fn spelling_of(text: Str) -> Spelling { syntax.parse_path(text).spellings()[0] }
 
+fn texts_join(whole: Str, head: Str, tail: Str) -> Bool {
+  joins(spelling_of(whole), spelling_of(head), spelling_of(tail))
+}
+
+test "a spelling joins one's folders to the file names that another ends with" {
+  expect texts_join("src/**/*.c", "src/**", each("**/*.c", "**/*.test.c", "*/lib/main.c"))
+  expect texts_join("**/src/**/Makefile", "**/src/**/*", "**/lib/**/Makefile")
+}
+
+test "it doesn't if it could miss a path that they share" {
+  expect not texts_join("src/*.c", "src/**", "**/*.c")
+  expect not texts_join("src/**/Makefile", "src/**", "**/*Makefile")
+  expect not texts_join("src/**/src/*.c", "src/**", "**/src/*.c")
+  expect not texts_join("src/**/*.c", each("**/src/**", "src*/**"), "**/*.c")
+}
+
 // The claim only says that it never wrongly rules a pair out.
 test "spellings without sets may meet just if a search finds a path for both" {
   set_time_limit(120s)
