@@ -3,10 +3,10 @@
 part proofs/audit
 
 import ./budget { Budget, OverBudget }
+import ./name_search { find_by_widening, is_wanted }
 import ./pattern { Pattern }
 import ./ranking { Ranking, undecided_means_too_hard }
 import ./relation { are_disjoint, is_example, is_narrower }
-import ./shortcuts { in_any_folder }
 import ./spelling { Spelling }
 
 // Each Text is a name that both patterns match.
@@ -195,12 +195,12 @@ fn judge_overlap(
   var budget = Budget.new(ranking.budget)
   winners =
     rivals.filter(id => ranking.is_known_to_beat(id, first) or ranking.is_known_to_beat(id, second))
-  suspect = find_free_name(ranking, first, second, winners, example, edit budget) else {
+  suspect = find_by_adding_rivals(ranking, first, second, winners, example, edit budget) else {
     proof winners_settle(ranking, first, second, winners)
     return :settled(example)
   }
 
-  tie = find_free_name(ranking, first, second, rivals, suspect, edit budget) else {
+  tie = find_by_adding_rivals(ranking, first, second, rivals, suspect, edit budget) else {
     proof rivals_leave_a_doubt(ranking, first, second, rivals)
     proof free_name_seems_to_tie(ranking, first, second, winners, suspect.chars.remaining())
     return :undecided(example)
@@ -211,12 +211,12 @@ fn judge_overlap(
 }
 
 // Each trial searches the pair's spellings anew, and few pairs need more than this.
-const max_rivals_tried = 4
+const max_rivals_added = 4
 
 // Returns a name that both patterns match and no rival does. The example that's known usually is
 // one. A pair can have hundreds of rivals that don't matter, so each is only brought in once it has
-// taken a name that was tried.
-fn find_free_name(
+// taken a name that was tried. This is the top layer of the search that name_search.stet describes.
+fn find_by_adding_rivals(
   ranking: Ranking,
   first: Size,
   second: Size,
@@ -239,55 +239,25 @@ fn find_free_name(
   if rivals.is_empty() { return example }
   (a, b) = (ranking.pattern(first), ranking.pattern(second))
   var tried: Text = example, excluded = List<Spelling>()
-  for trials in 0..=max_rivals_tried {
+  for trials in 0..=max_rivals_added {
     invariant is_example(tried, a, b)
     invariant every name: List<Char> {
-      if is_free(ranking, first, second, rivals, name) { relation.is_wanted(a, b, excluded, name) }
+      if is_free(ranking, first, second, rivals, name) { is_wanted(a, b, excluded, name) }
     }
 
     chars = tried.char_list()
     taker = rivals.first_where(id => ranking.pattern(id).matches(chars)) else return tried
+
+    // A rival that contains one of the two takes every name that they share.
     if ranking.is_known_narrower(first, taker) or ranking.is_known_narrower(second, taker) {
       return none
     }
 
-    if trials == max_rivals_tried { break }
+    if trials == max_rivals_added { break }
     excluded.extend(ranking.pattern(taker).spellings())
-    tried = try find_escape(a, b, excluded, edit budget)
+    tried = try find_by_widening(a, b, excluded, edit budget)
   }
 
   all = rivals.flat_map(id => copy ranking.pattern(id).spellings())
-  find_escape(a, b, all, edit budget)
-}
-
-// With fewer spellings than this on either side, there's little to gain by leaving out folders.
-const long_list = 8
-
-// Two long lists of folders have thousands of pairs of spellings. But a rival that takes their
-// overlap often does so whatever the folder of one of them is, which takes far fewer searches.
-fn find_escape(a: Pattern, b: Pattern, excluded: [Spelling], edit budget: Budget) -> Text?
-    fails OverBudget {
-  claim if succeeds and result is some(name) {
-    relation.is_wanted(a, b, excluded, name.chars.remaining())
-  }
-
-  claim if succeeds and result is none {
-    every name: List<Char> { not relation.is_wanted(a, b, excluded, name) }
-  }
-
-  claim fails == Budget.spend failed OverBudget
-
-  if min(a.spellings().size, b.spellings().size) >= long_list {
-    if in_any_folder(b) is some(wider)
-        and relation.find_example(a, wider, excluded, edit budget) is none {
-      return none
-    }
-
-    if in_any_folder(a) is some(wider)
-        and relation.find_example(wider, b, excluded, edit budget) is none {
-      return none
-    }
-  }
-
-  relation.find_example(a, b, excluded, edit budget)
+  find_by_widening(a, b, all, edit budget)
 }

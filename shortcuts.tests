@@ -1,5 +1,5 @@
 import ./path_model
-import ./search { Query }
+import ./breadth_first { Query }
 import ./syntax
 
 fn spelling_of(text: Str) -> Spelling { syntax.parse_path(text).spellings()[0] }
@@ -29,7 +29,7 @@ test "spellings without sets may meet just if a search finds a path for both" {
   for at, first in spellings {
     for second in spellings[..=at] {
       var budget = Budget.new(100_000)
-      path = Query { first, second, excluded: [] }.find_name(edit budget)
+      path = Query { first, second, excluded: [] }.search_breadth_first(edit budget)
       expect may_meet(first, second, edit budget) == (path is not none)
     }
   }

@@ -1,5 +1,5 @@
 import narrowest { Audit, Overlap, UndecidedPair }
-import ./helpers { answer, costly_a, registry_of }
+import ./helpers { answer, costly_a, path_registry_of, registry_of }
 
 test "nested and disjoint patterns need nothing" {
   expect registry_of(["*", "*.c", "*.h", "test_*.c"]).audit() == Audit {}
@@ -129,4 +129,14 @@ test "a pair is settled if it takes a hundred narrower patterns together" {
 
   registry.add(rivals[99], 0)
   expect registry.audit().is_clean()
+}
+
+// Testing all of the rivals' spellings for each pair of the two's would exceed this budget.
+test "a pair of many spellings is settled without paying for rivals that take none of its examples" {
+  (folders, kinds) = (`{a,b,c,d,e,f,g}/**`, `**/*.{h,i,j,k,l,m,n}`)
+  files = List.filled_by(1000, n => "a/file{n}.h")
+  both = `{a,b,c,d,e,f,g}/**/*.{h,i,j,k,l,m,n}`
+  patterns = [folders, kinds] + files.map(file => file[..]) + [both]
+  report = path_registry_of(patterns, budget: 40_000).audit()
+  expect report == Audit { settled: [Overlap { first: folders, second: kinds, example: "a/.h" }] }
 }

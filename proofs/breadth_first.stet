@@ -1,5 +1,5 @@
 // The terms and the lemma that the search's proof uses.
-part of search
+part of breadth_first
 
 // Whether a name that has reached this state is wanted, if it goes on with `rest`.
 spec fn Query.wants_from(self, state: State, rest: [Char]) -> Bool {

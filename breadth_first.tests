@@ -6,7 +6,7 @@ fn find(first: Str, second: Str, excluded: [Str], units: Size = 100_000) -> Text
   (a, b) = (syntax.parse(first).spellings()[0], syntax.parse(second).spellings()[0])
   var budget = Budget.new(units)
   query = Query { first: a, second: b, excluded: spellings }
-  Text.from_chars(try query.find_name(edit budget))
+  Text.from_chars(try query.search_breadth_first(edit budget))
 }
 
 test "the name that's found is short and readable" {
@@ -42,5 +42,5 @@ test "a search of paths finds a path, and tries a slash that no spelling mention
   (anything, one_segment) = (only_a_gap(:anything), only_a_gap(:in_segment))
   var budget = Budget.new(1000)
   query = Query { first: anything, second: anything, excluded: [one_segment] }
-  expect Text.from_chars(try query.find_name(edit budget)) == "a/a"
+  expect Text.from_chars(try query.search_breadth_first(edit budget)) == "a/a"
 }

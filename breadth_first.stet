@@ -1,6 +1,6 @@
-// Searches all possible names for one that two spellings match and some others don't. Containment,
-// overlap and ties are each a question of that form.
-part proofs/search
+// Searches all possible names for one that two spellings match and some others don't. This is the
+// bottom layer of the search that name_search.stet describes.
+part proofs/breadth_first
 
 import ./budget { Budget, OverBudget }
 import ./char_set { CharSet, are_alike, sample_chars }
@@ -37,8 +37,8 @@ type Visited { nodes: List<Node>, by_positions: Map<(Position, Position), List<S
     }
   }
 
-// Searches breadth first, so that the name is a short one.
-pub fn Query.find_name(self, edit budget: Budget) -> List<Char>? fails OverBudget {
+// Going breadth first makes the name a short one.
+pub fn Query.search_breadth_first(self, edit budget: Budget) -> List<Char>? fails OverBudget {
   claim if succeeds and result is some(name) { @wants(name) }
   claim if succeeds and result is none {
     every name: List<Char> { not @wants(name) }
