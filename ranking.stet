@@ -1,6 +1,7 @@
 // Keeps how each pattern relates to every other, and chooses among those that match a name. A
 // pattern's id is the number of patterns that were added before it.
-part proofs/ranking
+part ranking/choice
+part proofs/ranking, proofs/choice
 
 import ./exits { Exits, Stop, past_stays_past }
 import ./pattern { Pattern }
@@ -43,9 +44,6 @@ pub type Links = known | possible
 
 // A stop that a search has come to, and how many of its exits it has looked at.
 data Visit { stop: Stop, done: Size = 0 }
-
-// Each list of ids is in increasing order.
-pub type Choice = unmatched | found(Size) | tied(List<Size>) | undecided(List<Size>)
 
 pub table Refusal | message: Str {
   circular        | "it's the same pattern, or is already beaten by it, perhaps through others"
@@ -479,132 +477,6 @@ pub fn Ranking.is_challenger(self, id: Size, loser: Size) -> Bool {
 // The rule for lookups, in terms of what's true and not of what was worked out.
 pub spec fn Ranking.beats(self, a: Size, b: Size) -> Bool {
   is_narrower(@pattern(a), @pattern(b)) or @is_preferred(a, b)
-}
-
-// A candidate matches the name, and nothing that beats it does.
-pub spec fn Ranking.is_candidate(self, id: Size, name: [Char]) -> Bool {
-  id < @size()
-    and @pattern(id).accepts(name)
-    and every other in 0..@size() { not (@pattern(other).accepts(name) and @beats(other, id)) }
-}
-
-// A leader matches the name, and nothing that's known to beat it does.
-spec fn Ranking.is_leader(self, id: Size, name: [Char]) -> Bool {
-  id < @size() and @pattern(id).accepts(name) and every other in 0..@size() {
-    not (@pattern(other).accepts(name) and @is_known_to_beat(other, id))
-  }
-}
-
-spec fn Ranking.is_doubtful(self, name: [Char]) -> Bool {
-  any id in 0..@size() {
-    @is_leader(id, name)
-      and any other in 0..@size() { @pattern(other).accepts(name) and @is_undecided(other, id) }
-  }
-}
-
-pub fn Ranking.choose(self, name: [Char]) -> Choice {
-  claim (result is :unmatched) == every id in 0..@size() { not @pattern(id).accepts(name) }
-  claim if result is :found(winner) {
-    every id: Size { @is_candidate(id, name) == (id == winner) }
-  }
-
-  claim if result is :tied(ids) {
-    ids.size > 1
-      and is_increasing(ids)
-      and every id: Size { @is_candidate(id, name) == ids.has(id) }
-  }
-
-  // Whatever is preferred, a name never goes to a pattern when a narrower one matches it.
-  claim if result is :found(winner) {
-    every id in 0..@size() {
-      not (@pattern(id).accepts(name) and is_narrower(@pattern(id), @pattern(winner)))
-    }
-  }
-
-  // No candidate is left out of an undecided answer, and it's only given for a reason.
-  claim if result is :undecided(ids) {
-    is_increasing(ids)
-      and (every id in ids { id < @size() and @pattern(id).accepts(name) })
-      and (every id: Size {
-        if @is_candidate(id, name) { ids.has(id) }
-      })
-      and any id in ids {
-        any other in 0..@size() { @pattern(other).accepts(name) and @is_undecided(other, id) }
-      }
-  }
-
-  // It leaves a real choice, and never offers a pattern that's known to have lost.
-  claim if result is :undecided(ids) {
-    ids.size > 1 and every id in ids {
-      every other in 0..@size() {
-        not (@pattern(other).accepts(name) and @is_known_to_beat(other, id))
-      }
-    }
-  }
-
-  // Even when it's undecided, the answer only depends on the patterns that match.
-  claim if result is :found(winner) {
-    every id: Size { @is_leader(id, name) == (id == winner) }
-  }
-
-  claim if result is :tied(ids) | :undecided(ids) {
-    (every id: Size { @is_leader(id, name) == ids.has(id) })
-      and (result is :undecided(_)) == @is_doubtful(name)
-  }
-
-  matches = @matching(name)
-  if matches.is_empty() { return :unmatched }
-  leaders = @unbeaten(matches)
-  prove every id: Size {
-    if @is_candidate(id, name) { leaders.has(id) }
-  }
-
-  // Some match is a candidate, so a lone leader has won whatever is undecided.
-  proof some_match_is_a_candidate(self, matches, name)
-  if leaders is [winner] { return :found(winner) }
-  if @has_doubt(leaders, matches) { return :undecided(leaders) }
-  prove every id in leaders { @is_candidate(id, name) } by {
-    prove every other in matches { not @beats(other, id) } by {
-      beating_is_noticed(self, other, id, name)
-    }
-  }
-
-  :tied(leaders)
-}
-
-fn Ranking.unbeaten(self, matches: [Size]) -> List<Size> {
-  proved require every id in matches { id < @size() }
-  claim every id: Size {
-    result.has(id)
-      == (matches.has(id) and every other in matches { not @is_known_to_beat(other, id) })
-  }
-
-  claim if is_increasing(matches) { is_increasing(result) }
-
-  matches.filter(id => not matches.any(other => @is_known_to_beat(other, id)))
-}
-
-// Whether some match may be narrower than a leader, for all that we know.
-fn Ranking.has_doubt(self, leaders: [Size], matches: [Size]) -> Bool {
-  proved require every id in matches { id < @size() }, every id in leaders { id < @size() }
-  claim never panics
-
-  leaders.any(leader => matches.any(id => @is_undecided(id, leader)))
-}
-
-fn Ranking.matching(self, name: [Char]) -> List<Size> {
-  claim every id: Size {
-    result.has(id) == (id < @size() and @pattern(id).accepts(name))
-  }
-
-  claim is_increasing(result)
-
-  var ids = List<Size>()
-  for id, entry in @entries {
-    if entry.pattern.matches(name) { ids.push(id) }
-  }
-
-  ids
 }
 
 spec fn has_no_circle(entries: [Entry], preferences: Preferences) -> Bool {
