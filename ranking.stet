@@ -1,9 +1,8 @@
 // Keeps how each pattern relates to every other, and chooses among those that match a name. A
 // pattern's id is the number of patterns that were added before it.
-part ranking/choice
-part proofs/ranking, proofs/choice
+part ranking/choice, ranking/circles
+part proofs/ranking, proofs/choice, proofs/circles
 
-import ./exits { Exits, Stop, past_stays_past }
 import ./pattern { Pattern }
 import ./relation { Relation, is_inside, is_narrower }
 
@@ -38,12 +37,6 @@ pub type Ranking {
       has_exits_for(@exits, id, later, entry.earlier.get(id) else :disjoint)
     }
   }
-
-// Whether a chain has only the links that are known, or also each undecided pair, both ways.
-pub type Links = known | possible
-
-// A stop that a search has come to, and how many of its exits it has looked at.
-data Visit { stop: Stop, done: Size = 0 }
 
 pub table Refusal | message: Str {
   circular        | "it's the same pattern, or is already beaten by it, perhaps through others"
@@ -87,20 +80,6 @@ pub fn Ranking.add(edit self, take pattern: Pattern) {
   @entries.push(entry)
   prove every ids: List<Size> { not is_circle(@entries, @preferences, ids) } by {
     adding_closes_no_circle(before, @entries, @preferences, ids)
-  }
-}
-
-fn add_exits(edit exits: Exits, earlier: Size, later: Size, found: Relation) {
-  proved require earlier < later < exits.size()
-  claim exits.size() == (old exits).size() and exits.keeps(old exits)
-  claim has_exits_for(exits, earlier, later, found)
-
-  if found is :narrower | :undecided {
-    exits.add(earlier, Stop { id: later, is_by_containment: true })
-  }
-
-  if found is :wider | :undecided {
-    exits.add(later, Stop { id: earlier, is_by_containment: true })
   }
 }
 
@@ -286,134 +265,6 @@ pub spec fn Ranking.refusal(self, winner: Size, loser: Size) -> Refusal? {
   if winner < @size() and loser < @size() and @is_known_to_beat(winner, loser) { return none }
   if @leads_to(loser, winner, :known) { return :circular }
   if @leads_to(loser, winner, :possible) { :undecided } else { none }
-}
-
-// A chain of links leads from one pattern to another just if no fence keeps them apart.
-pub spec fn Ranking.leads_to(self, start: Size, end: Size, links: Links) -> Bool {
-  every fence: Fence {
-    if @fences_in(fence, start, links) { stops_at(fence, end) }
-  }
-}
-
-// A fence can have two stops for each pattern, which is more than an ordinary list is sure to hold.
-spec data Fence { stops: List<Stop> }
-
-// Whether the fence's stops include the start, and no link leads out of them.
-spec fn Ranking.fences_in(self, fence: Fence, start: Size, links: Links) -> Bool {
-  fence.stops.has(Stop { id: start }) and every stop in fence.stops {
-    every next: Stop {
-      if @is_link(stop, next, links) { fence.stops.has(next) }
-    }
-  }
-}
-
-spec fn stops_at(fence: Fence, id: Size) -> Bool {
-  fence.stops.has(Stop { id }) or fence.stops.has(Stop { id, is_by_containment: true })
-}
-
-fn Ranking.has_chain(self, start: Size, end: Size, links: Links) -> Bool {
-  require start < @size() and end < @size()
-  claim result == @leads_to(start, end, links)
-
-  var seen = Set<Stop>()
-  @explore(start, end, links, edit seen)
-}
-
-fn Ranking.first_leading_to(self, starts: [Size], end: Size, links: Links) -> Size? {
-  proved require end < @size(), every start in starts { start < @size() }
-  claim if result is some(start) { starts.has(start) and @leads_to(start, end, links) }
-  claim if result is none {
-    every start in starts { not @leads_to(start, end, links) }
-  }
-
-  var seen = Set<Stop>()
-  for start in starts {
-    if @explore(start, end, links, edit seen) { return start }
-  }
-
-  none
-}
-
-// Returns whether a chain leads from the start to the end. The stops that have been seen already
-// are known to lead nowhere, and if this returns false, that's true of the ones that it adds too.
-fn Ranking.explore(self, start: Size, end: Size, links: Links, edit seen: Set<Stop>) -> Bool {
-  require start < @size() and end < @size()
-  proved require every stop in seen { @is_dead_end(seen, stop, end, links) }
-  claim result == @leads_to(start, end, links)
-  claim result or every stop in seen { @is_dead_end(seen, stop, end, links) }
-
-  first = Stop { id: start }
-  if @is_too_deep(first, end) {
-    proof beyond_leads_nowhere(self, seen, start, end, links)
-    return false
-  }
-
-  if start == end { return true }
-
-  // In a table that's mostly settled, going deep and looking one link ahead soon finds a circle.
-  seen.add(first)
-  var trail: List<Visit> = [Visit { stop: first }]
-  while trail.pop() is some(visit) {
-    invariant seen.has(first)
-    invariant every other in trail { @is_on_the_way(seen, other, start, end, links) }
-    invariant every other in seen {
-      is_in_trail(trail, other) or @is_dead_end(seen, other, end, links)
-    }
-
-    prove @is_on_the_way(seen, visit, start, end, links)
-    (stop, untried) = (visit.stop, @exits.of(visit.stop.id)[visit.done..])
-    found = untried.find_where(next => {
-      not @is_too_deep(next, end) and not seen.has(next) and @is_link(stop, next, links)
-    })
-
-    at = found else {
-      prove every next: Stop {
-        if @is_link(stop, next, links) { @exits.has(stop.id, next) }
-      } by {
-        link_is_an_exit(self, stop, next, links)
-      }
-
-      prove @is_dead_end(seen, stop, end, links)
-      continue
-    }
-
-    next = untried[at]
-    prove @reaches(start, next, links)
-    if next.id == end or @is_link(next, Stop { id: end }, links) { return true }
-    seen.add(next)
-    trail.push(Visit { stop, done: visit.done + at + 1 })
-    trail.push(Visit { stop: next })
-  }
-
-  proof beyond_leads_nowhere(self, seen, start, end, links)
-  false
-}
-
-// A known chain may go on from containment to more containment, which needn't lead deeper. So this
-// only rules out the other stops.
-fn Ranking.is_too_deep(self, stop: Stop, end: Size) -> Bool {
-  not stop.is_by_containment and @exits.is_past(stop, end)
-}
-
-// Containment is transitive, so a possible chain never needs it twice in a row. Allowing that would
-// link two patterns that are known not to be nested, through a third that's undecided with both.
-fn Ranking.is_link(self, a: Stop, b: Stop, links: Links) -> Bool {
-  claim if result {
-    a.id < @size()
-      and b.id < @size()
-      and (@beats(a.id, b.id) or (links is :possible and @is_undecided(a.id, b.id)))
-  }
-
-  if a.id >= @size() or b.id >= @size() { return false }
-  if not b.is_by_containment {
-    return @is_preferred(a.id, b.id) and not @is_known_narrower(a.id, b.id)
-  }
-
-  match links {
-    :known => @is_known_narrower(a.id, b.id)
-    :possible =>
-      not a.is_by_containment and (@is_known_narrower(a.id, b.id) or @is_undecided(a.id, b.id))
-  }
 }
 
 pub fn Ranking.is_preferred(self, a: Size, b: Size) -> Bool { @preferences.has((a, b)) }

@@ -1,3 +1,5 @@
+// These test the depths of ranking/circles.stet. The tests in tests/ cover the rest of a ranking.
+
 fn exits_for(patterns: Size) -> Exits {
   var exits = Exits.new()
   for _ in 0..patterns { exits.add_pattern() }
