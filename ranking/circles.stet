@@ -7,8 +7,8 @@
 //   only the links that are certain. A possible chain may also cross an undecided pair, either way.
 // - An *exit* is a stop that a pattern may have a link to. Each pattern's exits are kept in a list,
 //   so that a search needn't try all of the patterns. Every link has an exit.
-// - A stop's *depth* is a number that no exit from it makes smaller. So a search leaves out the
-//   stops that are deeper than its end, and most new preferences need no search at all.
+// - Each stop has a *depth*, and a possible chain never leads to a shallower one. So a search can
+//   leave out stops that are deeper than its end, and most new preferences need no search at all.
 // - A *fence* is a set of stops that no link leads out of. Only claims and proofs use one, to say
 //   that there's no chain: some fence has the start inside it, and the end outside.
 part of ranking
@@ -19,13 +19,13 @@ data Stop { id: Size, is_by_containment: Bool = false }
 // Whether a chain has only the links that are known, or also each undecided pair, both ways.
 type Links = known | possible
 
-// Containment is transitive, so a chain never needs it twice in a row.
+// Containment is transitive, so a chain never needs it twice in a row. In a possible chain, that
+// would link two patterns that are known not to be nested, through a third that's undecided with
+// both.
 fn may_follow(stop: Stop, next: Stop) -> Bool {
   not (stop.is_by_containment and next.is_by_containment)
 }
 
-// Containment is transitive, so a possible chain never needs it twice in a row. Allowing that would
-// link two patterns that are known not to be nested, through a third that's undecided with both.
 fn Ranking.is_link(self, a: Stop, b: Stop, links: Links) -> Bool {
   claim if result {
     a.id < @size()
@@ -40,8 +40,7 @@ fn Ranking.is_link(self, a: Stop, b: Stop, links: Links) -> Bool {
 
   match links {
     :known => @is_known_narrower(a.id, b.id)
-    :possible =>
-      not a.is_by_containment and (@is_known_narrower(a.id, b.id) or @is_undecided(a.id, b.id))
+    :possible => may_follow(a, b) and (@is_known_narrower(a.id, b.id) or @is_undecided(a.id, b.id))
   }
 }
 
@@ -71,14 +70,7 @@ spec fn stops_at(fence: Fence, id: Size) -> Bool {
 // A stop that a search has come to, and how many of its exits it has looked at.
 data Visit { stop: Stop, done: Size = 0 }
 
-fn Ranking.has_chain(self, start: Size, end: Size, links: Links) -> Bool {
-  require start < @size() and end < @size()
-  claim result == @leads_to(start, end, links)
-
-  var seen = Set<Stop>()
-  @explore(start, end, links, edit seen)
-}
-
+// The starts share one search, so no stop is explored twice.
 fn Ranking.first_leading_to(self, starts: [Size], end: Size, links: Links) -> Size? {
   proved require end < @size(), every start in starts { start < @size() }
   claim if result is some(start) { starts.has(start) and @leads_to(start, end, links) }

@@ -33,8 +33,8 @@ pub fn Ranking.prefer(edit self, winner: Size, loser: Size) fails Refusal {
   spec before = self
   if @is_preferred(winner, loser) { return }
   if not @is_known_narrower(winner, loser) {
-    if @has_chain(loser, winner, :known) { fail :circular }
-    if @has_chain(loser, winner, :possible) { fail :undecided }
+    if @first_leading_to([loser], winner, :known) is not none { fail :circular }
+    if @first_leading_to([loser], winner, :possible) is not none { fail :undecided }
   }
 
   @record(winner, loser)
