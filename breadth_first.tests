@@ -1,9 +1,10 @@
 import ./spelling { Gap }
-import ./syntax
+import ./spelling_helpers { spelling_of }
+import ./syntax { Names }
 
 fn find(first: Str, second: Str, excluded: [Str], units: Size = 100_000) -> Text? {
-  spellings = excluded.map(text => syntax.parse(text).spellings()[0])
-  (a, b) = (syntax.parse(first).spellings()[0], syntax.parse(second).spellings()[0])
+  spellings = excluded.map(text => spelling_of<Names>(text))
+  (a, b) = (spelling_of<Names>(first), spelling_of<Names>(second))
   var budget = Budget.new(units)
   query = Query { first: a, second: b, excluded: spellings }
   Text.from_chars(try query.search_breadth_first(edit budget))

@@ -23,11 +23,14 @@ pub fn matches(pieces: [Piece], name: [u8]) -> Bool {
   }
 }
 
-// The c stands for every character that no piece mentions.
-pub fn all_names(max_size: Size) -> List<Text> {
+// Every text that's made of at most this many of the pieces.
+pub fn all_texts(pieces: [Str], max_size: Size) -> List<Text> {
   if max_size == 0 { return [""] }
-  [""] + all_names(max_size - 1).flat_map(rest => ["a{rest}", "b{rest}", "c{rest}"])
+  [""] + all_texts(pieces, max_size - 1).flat_map(rest => pieces.map(piece => "{piece}{rest}"))
 }
+
+// The c stands for every character that no piece mentions.
+pub fn all_names(max_size: Size) -> List<Text> { all_texts(["a", "b", "c"], max_size) }
 
 pub fn all_patterns(max_size: Size) -> List<List<Piece>> {
   if max_size == 0 { return [[]] }

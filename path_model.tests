@@ -1,6 +1,7 @@
 // A slow and obvious model of path patterns, which follows their rules word for word and shares no
 // code with the package.
 import glob
+import ./model { all_texts }
 
 // Returns none if a brace is unmatched. The text mustn't have a backslash, or a set with a brace or
 // a comma in it.
@@ -47,12 +48,6 @@ pub fn coverage(text: Str, names: [Text]) -> List<Bool> {
     segments = name.split('/').list()
     is_path(name) and parts.any(one => match_segments(one, segments))
   })
-}
-
-// Every text that's made of at most this many of the pieces.
-pub fn all_texts(pieces: [Str], max_size: Size) -> List<Text> {
-  if max_size == 0 { return [""] }
-  [""] + all_texts(pieces, max_size - 1).flat_map(rest => pieces.map(piece => "{piece}{rest}"))
 }
 
 pub table Part     | text: Str {

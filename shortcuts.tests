@@ -1,11 +1,11 @@
-import ./path_model
 import ./breadth_first { Query }
-import ./syntax
-
-fn spelling_of(text: Str) -> Spelling { syntax.parse_path(text).spellings()[0] }
+import ./model { all_texts }
+import ./path_model
+import ./spelling_helpers { spelling_of }
+import ./syntax { Paths }
 
 fn texts_join(whole: Str, head: Str, tail: Str) -> Bool {
-  joins(spelling_of(whole), spelling_of(head), spelling_of(tail))
+  joins(spelling_of<Paths>(whole), spelling_of<Paths>(head), spelling_of<Paths>(tail))
 }
 
 test "a spelling joins one's folders to the file names that another ends with" {
@@ -23,9 +23,9 @@ test "it doesn't if it could miss a path that they share" {
 // The claim only says that it never wrongly rules a pair out.
 test "spellings without sets may meet just if a search finds a path for both" {
   set_time_limit(120s)
-  spellings = path_model.all_texts(["a", "b", "*", "/", "**/"], 4)
+  spellings = all_texts(["a", "b", "*", "/", "**/"], 4)
     .filter(text => path_model.is_accepted(text))
-    .map(text => spelling_of(text))
+    .map(text => spelling_of<Paths>(text))
   for at, first in spellings {
     for second in spellings[..=at] {
       var budget = Budget.new(100_000)
@@ -38,8 +38,8 @@ test "spellings without sets may meet just if a search finds a path for both" {
 test "a walk that runs out of budget gives no answer" {
   var budget = Budget.new(10)
   expect may_meet(
-    spelling_of("**/dist/*"),
-    spelling_of("**/out/*"),
+    spelling_of<Paths>("**/dist/*"),
+    spelling_of<Paths>("**/out/*"),
     edit budget,
   ) fails OverBudget {}
 }

@@ -1,4 +1,6 @@
 import glob
+import ./model { all_texts }
+import ./spelling_helpers { spelling_of }
 
 fn matches(pattern: Str, name: Str) -> Bool { parse(pattern).matches(name.char_list()) }
 
@@ -62,26 +64,15 @@ test "no text makes the parser panic" (text: Text) {
 }
 
 test "a long set of classes' opening halves is read in time" {
-  expect parse("[{"[:".repeat(1_000_000)}a]").spellings()[0].steps.size == 1
+  expect spelling_of<Names>("[{"[:".repeat(1_000_000)}a]").steps.size == 1
 }
 
 // No budget covers the parser. If it took quadratic time, this would exceed the test's limits.
 test "a long run of any two special characters is read in time, in a set or out of one" {
   special = `* [ ] - : . \`.words().list()
   run = "{special[each(0..7)]}{special[each(0..7)]}".repeat(250_000)
-  pattern = parse("{each("", "[")}{run}a]") catch _ { return }
-  expect not pattern.spellings()[0].steps.is_empty()
-}
-
-// Every text that's made of at most this many pieces. The alphabet has a space between pieces.
-fn all_texts(alphabet: Str, max_size: Size) -> List<Text> {
-  if max_size == 0 { return [""] }
-  var texts: List<Text> = [""]
-  for rest in all_texts(alphabet, max_size - 1) {
-    for piece in alphabet.words() { texts.push("{piece}{rest}") }
-  }
-
-  texts
+  parsed = spelling_of<Names>("{each("", "[")}{run}a]") catch _ { return }
+  expect not parsed.steps.is_empty()
 }
 
 // Returns how many of the texts were accepted.
@@ -101,12 +92,12 @@ fn expect_as_in_fnmatch(texts: [Text], names: [Text]) -> Int {
 
 test "every short pattern that's accepted means what it does to fnmatch" {
   set_time_limit(120s)
-  names = all_texts(`a c ] - !`, 2) + all_texts(`b [ \ *`, 1)
-  expect expect_as_in_fnmatch(all_texts(`a c * ? [ ] ! - \`, 5), names) > 30_000
+  names = all_texts(`a c ] - !`.words().list(), 2) + all_texts(`b [ \ *`.words().list(), 1)
+  expect expect_as_in_fnmatch(all_texts(`a c * ? [ ] ! - \`.words().list(), 5), names) > 30_000
 }
 
 test "a set with the halves of classes in it is refused, or means what it does to fnmatch" {
   set_time_limit(120s)
-  sets = all_texts(`[: :] [. .] [= =] ] a - ^ \`, 4).map(members => "[{members}]")
-  expect expect_as_in_fnmatch(sets, all_texts(`a [ ] : . = ^`, 2)) > 5_000
+  sets = all_texts(`[: :] [. .] [= =] ] a - ^ \`.words().list(), 4).map(members => "[{members}]")
+  expect expect_as_in_fnmatch(sets, all_texts(`a [ ] : . = ^`.words().list(), 2)) > 5_000
 }

@@ -1,14 +1,14 @@
-import narrowest { Audit, Overlap, UndecidedPair }
-import ./helpers { answer, costly_a, path_registry_of, registry_of }
+import narrowest { Audit, Names, Overlap, Paths, UndecidedPair }
+import ./helpers { answer, costly_a, registry_of }
 
 test "nested and disjoint patterns need nothing" {
-  expect registry_of(["*", "*.c", "*.h", "test_*.c"]).audit() == Audit {}
-  expect registry_of([]).audit().is_clean()
+  expect registry_of<Names>(["*", "*.c", "*.h", "test_*.c"]).audit() == Audit {}
+  expect registry_of<Names>([]).audit().is_clean()
 }
 
 test "patterns that cross conflict until one is preferred" {
   overlap = Overlap { first: "test_*", second: "*.txt", example: "test_.txt" }
-  var registry = registry_of(["test_*", "*.txt"])
+  var registry = registry_of<Names>(["test_*", "*.txt"])
   expect registry.audit() == Audit { conflicts: [overlap] }
   expect not registry.audit().is_clean()
 
@@ -19,12 +19,12 @@ test "patterns that cross conflict until one is preferred" {
 }
 
 test "two spellings of one pattern conflict" {
-  expect registry_of(["*", "**"]).audit().conflicts
+  expect registry_of<Names>(["*", "**"]).audit().conflicts
     == [Overlap { first: "*", second: "**", example: "" }]
 }
 
 test "a conflict's example avoids the names that narrower patterns take" {
-  var registry = registry_of(["ab*", "*bc", "abc"])
+  var registry = registry_of<Names>(["ab*", "*bc", "abc"])
   expect registry.audit().conflicts == [Overlap { first: "ab*", second: "*bc", example: "abbc" }]
   expect answer(registry, "abbc") == "tied ab* *bc"
 
@@ -35,7 +35,7 @@ test "a conflict's example avoids the names that narrower patterns take" {
 }
 
 test "a pair that couldn't be compared is reported" {
-  report = registry_of(["test_*", "*.txt"], budget: 10).audit()
+  report = registry_of<Names>(["test_*", "*.txt"], budget: 10).audit()
   expect report
     == Audit { undecided: [UndecidedPair { first: "test_*", second: "*.txt", example: none }] }
   expect not report.is_clean()
@@ -44,30 +44,30 @@ test "a pair that couldn't be compared is reported" {
 test "an overlap keeps its example if the search for a tie runs out of budget" {
   // Together these take every name in the overlap, and each is easy to compare alone.
   rivals = List.filled_by(30, n => "x{"?".repeat(n)}y") + ["x{"?".repeat(30)}*y"]
-  report = registry_of(["x*", "*y"] + rivals.map(rival => rival[..]), budget: 5_000).audit()
+  report = registry_of<Names>(["x*", "*y"] + rivals.map(rival => rival[..]), budget: 5_000).audit()
   expect report == Audit { undecided: [UndecidedPair { first: "x*", second: "*y", example: "xy" }] }
 }
 
 test "a pair isn't a conflict if a pattern that may be narrower takes all of its names" {
   patterns: List<Str> = ["a*", "*z", "{costly_a}*z"]
-  registry = registry_of(patterns, budget: 1000)
+  registry = registry_of<Names>(patterns, budget: 1000)
   expect registry.lookup("az") is :undecided(_)
   expect registry.audit().conflicts == []
   expect registry.audit().undecided.has(UndecidedPair { first: "a*", second: "*z", example: "az" })
-  expect registry_of(patterns).audit()
+  expect registry_of<Names>(patterns).audit()
     == Audit { settled: [Overlap { first: "a*", second: "*z", example: "az" }] }
 }
 
 test "a conflict's example avoids the names of a pattern that may be narrower" {
   // This is enough for one search past the costly set, but not for a whole comparison.
-  registry = registry_of(["a*", "*z", "{costly_a}z"], budget: 8000)
+  registry = registry_of<Names>(["a*", "*z", "{costly_a}z"], budget: 8000)
   expect registry.lookup("az") is :undecided(_)
   expect registry.audit().conflicts == [Overlap { first: "a*", second: "*z", example: "aaz" }]
   expect answer(registry, "aaz") == "tied a* *z"
 }
 
 test "a pair that a narrower pattern settles stays settled beside an undecided one" {
-  report = registry_of(["a*", "*z", "a*z", "{costly_a}*z"], budget: 1000).audit()
+  report = registry_of<Names>(["a*", "*z", "a*z", "{costly_a}*z"], budget: 1000).audit()
   expect report.settled == [Overlap { first: "a*", second: "*z", example: "az" }]
 }
 
@@ -96,25 +96,27 @@ test "the default budget decides all that's asked of elaborate real patterns" {
     "lib*.so.[0-9]*.[0-9]*",
     "[!.]*.???",
   ]
-  report = registry_of(patterns.map(pattern => pattern[..])).audit()
+  report = registry_of<Names>(patterns.map(pattern => pattern[..])).audit()
   expect report.undecided == []
 }
 
 test "a pattern for hashes doesn't hide that another pattern settles a pair" {
   bundle = "*.{"?".repeat(16)}.js"
-  registry = registry_of(["*.js", "*.*.*", "*.*.js", bundle])
+  registry = registry_of<Names>(["*.js", "*.*.*", "*.*.js", bundle])
   expect answer(registry, "app.0123456789abcdef.js") == "found {bundle}"
   expect answer(registry, "app.min.js") == "found *.*.js"
 
   hashed = "*.{"?".repeat(each(16, 32, 64))}.js"
   overlap = Overlap { first: "*.js", second: "*.*.*", example: "..js" }
-  expect registry_of(["*.js", "*.*.*", "*.*.js", hashed]).audit() == Audit { settled: [overlap] }
-  expect registry_of(["*.js", "*.*.*", hashed]).audit() == Audit { conflicts: [overlap] }
+  expect registry_of<Names>(["*.js", "*.*.*", "*.*.js", hashed]).audit()
+    == Audit { settled: [overlap] }
+  expect registry_of<Names>(["*.js", "*.*.*", hashed]).audit() == Audit { conflicts: [overlap] }
 }
 
 test "a thousand extensions don't hide a conflict between two wider patterns" {
   extensions = List.filled_by(1000, n => "*.ext{n}")
-  registry = registry_of(extensions.map(pattern => pattern[..]) + ["*.*", "*test*", ".*", "test*"])
+  registry =
+    registry_of<Names>(extensions.map(pattern => pattern[..]) + ["*.*", "*test*", ".*", "test*"])
   report = registry.audit()
   expect (report.conflicts.size, report.settled, report.undecided) == (3003, [], [])
   conflict =
@@ -124,7 +126,8 @@ test "a thousand extensions don't hide a conflict between two wider patterns" {
 
 test "a pair is settled if it takes a hundred narrower patterns together" {
   rivals = List.filled_by(100, n => "file{n.zero_pad(2)}*.txt")
-  var registry = registry_of(["file[0-9][0-9]*", "*.txt"] + rivals[..99].map(rival => rival[..]))
+  var registry =
+    registry_of<Names>(["file[0-9][0-9]*", "*.txt"] + rivals[..99].map(rival => rival[..]))
   expect registry.audit().conflicts.map(pair => pair.example) == ["file99.txt"]
 
   registry.add(rivals[99], 0)
@@ -137,6 +140,6 @@ test "a pair of many spellings is settled without paying for rivals that take no
   files = List.filled_by(1000, n => "a/file{n}.h")
   both = `{a,b,c,d,e,f,g}/**/*.{h,i,j,k,l,m,n}`
   patterns = [folders, kinds] + files.map(file => file[..]) + [both]
-  report = path_registry_of(patterns, budget: 40_000).audit()
+  report = registry_of<Paths>(patterns, budget: 40_000).audit()
   expect report == Audit { settled: [Overlap { first: folders, second: kinds, example: "a/.h" }] }
 }

@@ -1,10 +1,10 @@
-import narrowest { Audit, BadPathPattern, Duplicate, Overlap, PathMistake, compare_paths }
-import ./helpers { answer, matches_path, path_registry_of }
+import narrowest { Audit, BadPathPattern, Duplicate, Overlap, PathMistake, Paths, compare_paths }
+import ./helpers { answer, matches_path, registry_of }
 
 const digit: Text = `{0,1,2,3,4,5,6,7,8,9}`
 
 test "braces offer alternatives, unless they're escaped or in a set" {
-  registry = path_registry_of([`*.{jpg,png}`, `{a,b{,c}}.x`, `\{a,b\}`, `[{]x`])
+  registry = registry_of<Paths>([`*.{jpg,png}`, `{a,b{,c}}.x`, `\{a,b\}`, `[{]x`])
   expect answer(registry, "a.png") == `found *.{jpg,png}`
   expect answer(registry, each("b.x", "bc.x")) == `found {a,b{,c}}.x`
   expect answer(registry, `{a,b}`) == `found \{a,b\}`
@@ -27,7 +27,7 @@ test "each spelling is read after its alternatives are chosen" {
 }
 
 test "a pattern is known by its text, and never ties with itself" {
-  var registry = path_registry_of([`{a*,*b,ab}`])
+  var registry = registry_of<Paths>([`{a*,*b,ab}`])
   expect answer(registry, "ab") == `found {a*,*b,ab}`
   expect registry.audit() == Audit {}
   expect registry.add(`{a*,*b,ab}`, 1) fails Duplicate { .. }
@@ -39,7 +39,7 @@ test "a pattern is known by its text, and never ties with itself" {
 test "a pattern for the shared alternative settles a conflict" {
   (scripts, typed) = (`**/*.{js,ts}`, `**/*.{ts,tsx}`)
   overlap = Overlap { first: scripts, second: typed, example: ".ts" }
-  var registry = path_registry_of([scripts, typed])
+  var registry = registry_of<Paths>([scripts, typed])
   expect answer(registry, "a.ts") == "tied {scripts} {typed}"
   expect registry.audit() == Audit { conflicts: [overlap] }
 
@@ -71,7 +71,7 @@ test "a pattern with a thousand spellings can be ranked" {
 }
 
 test "a mistake in the braces or in any spelling is refused, and changes nothing" {
-  var registry = path_registry_of(["*.c"])
+  var registry = registry_of<Paths>(["*.c"])
   (text, expected, at) = each(
     (`*.{c,h`, PathMistake.unclosed_brace, 2),
     (`{a,{b}`, :unclosed_brace, 0),
@@ -88,7 +88,7 @@ test "a mistake in the braces or in any spelling is refused, and changes nothing
 }
 
 test "more than 1,000 spellings are refused, counting repeats" {
-  var registry = path_registry_of([])
+  var registry = registry_of<Paths>([])
   text = each(
     `{a,b}`.repeat(10),
     `{a,b}`.repeat(100),

@@ -1,6 +1,6 @@
 // Audits tables that are drawn from the patterns that people really write.
-import narrowest { Overlap }
-import ./helpers { path_registry_of, registry_of }
+import narrowest { Names, Overlap, Paths }
+import ./helpers { registry_of }
 
 table Everyday | text: Str {
   scripts      | "*.js"
@@ -31,8 +31,8 @@ test "everyday name patterns are audited in full, and just as they are in any fo
   var patterns = Everyday.all.filter(kind => is_chosen[Int(kind)]).map(kind => kind.text)
   if is_reversed { patterns.reverse() }
   in_any_folder = patterns.map(pattern => "**/{pattern}")
-  names = registry_of(patterns).audit()
-  paths = path_registry_of(in_any_folder.map(pattern => pattern[..])).audit()
+  names = registry_of<Names>(patterns).audit()
+  paths = registry_of<Paths>(in_any_folder.map(pattern => pattern[..])).audit()
   expect (names.undecided, paths.undecided) == ([], [])
   expect pairs_of(names.conflicts) == pairs_of(paths.conflicts)
   expect pairs_of(names.settled) == pairs_of(paths.settled)

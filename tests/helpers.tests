@@ -4,17 +4,11 @@ import narrowest { Match, Paths, Registry, Syntax }
 pub const costly_a: Text = "[{"a".repeat(300)}]"
 
 // Each pattern's value is its position in the list.
-pub fn registry_of(patterns: [Str], budget: Size = narrowest.default_budget) -> Registry<Int> {
-  var registry = Registry<Int>.new(budget)
-  for position, pattern in patterns { registry.add(pattern, position) }
-  registry
-}
-
-pub fn path_registry_of(
+pub fn registry_of<Style: Syntax>(
   patterns: [Str],
   budget: Size = narrowest.default_budget,
-) -> Registry<Int, Paths> {
-  var registry = Registry<Int, Paths>.new(budget)
+) -> Registry<Int, Style> {
+  var registry = Registry<Int, Style>.new(budget)
   for position, pattern in patterns { registry.add(pattern, position) }
   registry
 }
@@ -31,7 +25,7 @@ pub fn answer<Style: Syntax>(registry: Registry<Int, Style>, name: Str) -> Text 
 fn listed(matches: [Match<Int>]) -> Text { matches.map(one => one.pattern).join(" ") }
 
 pub fn matches_path(pattern: Str, name: Str) -> Bool {
-  path_registry_of([pattern]).lookup(name) is :found(_)
+  registry_of<Paths>([pattern]).lookup(name) is :found(_)
 }
 
 // How the call's failure is shown.

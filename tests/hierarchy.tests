@@ -1,8 +1,8 @@
-import narrowest
+import narrowest { Names }
 import ./helpers { costly_a, registry_of }
 
 fn outline(patterns: [Str], budget: Size = narrowest.default_budget) -> List<Text> {
-  places = registry_of(patterns, budget).hierarchy()
+  places = registry_of<Names>(patterns, budget).hierarchy()
   places.map(place => "{place.pattern} in ({place.parents.join(" ")})")
 }
 
@@ -21,7 +21,7 @@ test "two spellings of one pattern stand side by side" {
 }
 
 test "a preference doesn't change the hierarchy" {
-  var registry = registry_of(["a*", "*z"])
+  var registry = registry_of<Names>(["a*", "*z"])
   before = registry.hierarchy()
   registry.prefer("a*", over: "*z")
   expect registry.hierarchy() == before

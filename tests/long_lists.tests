@@ -1,6 +1,6 @@
 // Path patterns with a few dozen alternatives in braces, as in a list of folders to ignore.
-import narrowest { Audit, BadPreference, Relation, compare_paths }
-import ./helpers { answer, path_registry_of }
+import narrowest { Audit, BadPreference, Paths, Relation, compare_paths }
+import ./helpers { answer, registry_of }
 
 const ignored: List<Text> = words_of("""
   node_modules dist build out coverage vendor target tmp temp bin obj .git .svn .hg .cache .next
@@ -30,7 +30,7 @@ test "a list of folders is ranked against the scripts in those folders" {
   (folders, scripts) = ("**/{in_braces(ignored)}/**", "**/{in_braces(ignored)}/**/*.js")
   var patterns: List<Str> = [folders, scripts]
   patterns.swap(0, each(0, 1))
-  var registry = path_registry_of(patterns)
+  var registry = registry_of<Paths>(patterns)
   expect ["dist/a.js", "web/logs/x/a.js"].all(path => answer(registry, path) == "found {scripts}")
   expect answer(registry, "dist/a.css") == "found {folders}"
   expect answer(registry, "src/a.js") == "unmatched"
@@ -96,7 +96,7 @@ test "everyday patterns compare the same with four dozen alternatives as with a 
 test "two patterns of four dozen spellings are settled by one for the files that they share" {
   folders = "**/{in_braces(all_ignored)}/**"
   (scripts, tests) = ("{folders}/*.js", "{folders}/test_*")
-  var registry = path_registry_of([scripts, tests])
+  var registry = registry_of<Paths>([scripts, tests])
   expect registry.audit().conflicts.size == 1
 
   // This one takes the shortest examples, but only for one of the folders.
@@ -109,7 +109,7 @@ test "two patterns of four dozen spellings are settled by one for the files that
 
 test "so they are by a preference for a pattern that contains one of them" {
   (folders, named) = ("**/{in_braces(all_ignored)}/**", "**/{in_braces(sources)}.*")
-  var registry = path_registry_of([folders, named, "src/{named}"])
+  var registry = registry_of<Paths>([folders, named, "src/{named}"])
   registry.prefer(named, over: folders)
   expect registry.audit().is_clean() and registry.audit().settled.size == 2
 }
@@ -120,7 +120,7 @@ test "two different lists of four dozen folders are audited in full, in any orde
   (folder_scripts, package_scripts) = ("**/{folders}/**/*.js", "{packages}/*.js")
   var patterns: List<Str> = [folder_scripts, packages, package_scripts]
   for at in 0..2 { patterns.swap(at, each(at..3)) }
-  registry = path_registry_of(patterns)
+  registry = registry_of<Paths>(patterns)
 
   // An answer lists its patterns in the order they were added.
   tying = patterns.filter(pattern => pattern != packages)

@@ -1,3 +1,4 @@
+import ../model { all_texts }
 import ../path_model
 import ../syntax { parse_path }
 
@@ -23,14 +24,14 @@ fn expect_as_in_model(texts: [Text], names: [Text]) -> Int {
 
 test "every short pattern of wildcards and slashes is refused or matches as in the model" {
   set_time_limit(120s)
-  texts = path_model.all_texts(["a", "*", "?", "[!a]", "/", "**/"], 5)
-  expect expect_as_in_model(texts, path_model.all_texts(["a", "b", "/"], 5)) > 2000
+  texts = all_texts(["a", "*", "?", "[!a]", "/", "**/"], 5)
+  expect expect_as_in_model(texts, all_texts(["a", "b", "/"], 5)) > 2000
 }
 
 test "every short pattern with braces is refused or matches as in the model" {
   set_time_limit(120s)
-  texts = path_model.all_texts(["a", "*", "/", `{`, ",", `}`, `{b,`], 6)
-  expect expect_as_in_model(texts, path_model.all_texts(["a", "b", "/", ","], 3)) > 5000
+  texts = all_texts(["a", "*", "/", `{`, ",", `}`, `{b,`], 6)
+  expect expect_as_in_model(texts, all_texts(["a", "b", "/", ","], 3)) > 5000
 }
 
 test "no text makes the path parser panic" (text: Text) {

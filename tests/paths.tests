@@ -1,10 +1,12 @@
-import narrowest { Audit, BadPathPattern, BadPattern, BadPreference, Overlap, compare_paths }
-import ./helpers { answer, matches_path, path_registry_of, registry_of }
+import narrowest {
+  Audit, BadPathPattern, BadPattern, BadPreference, Names, Overlap, Paths, compare_paths,
+}
+import ./helpers { answer, matches_path, registry_of }
 
 test "folders are ranked by the paths that they match, in any order" {
   var patterns: List<Str> = ["src/*.c", "src/**/*.c", "**/*.c", "src/**"]
   for at in 0..3 { patterns.swap(at, each(at..4)) }
-  var registry = path_registry_of(patterns)
+  var registry = registry_of<Paths>(patterns)
   expect answer(registry, "src/a.c") == "found src/*.c"
   expect answer(registry, "src/x/y/a.c") == "found src/**/*.c"
   expect answer(registry, "a.c") == "found **/*.c"
@@ -26,7 +28,7 @@ test "folders are ranked by the paths that they match, in any order" {
 }
 
 test "a conflict's example is a path, and a preference settles it" {
-  var registry = path_registry_of(["packages/*/src/**", "**/*.ts"])
+  var registry = registry_of<Paths>(["packages/*/src/**", "**/*.ts"])
   overlap = Overlap { first: "packages/*/src/**", second: "**/*.ts", example: "packages/a/src/.ts" }
   expect registry.audit() == Audit { conflicts: [overlap] }
   expect answer(registry, overlap.example) == "tied packages/*/src/** **/*.ts"
@@ -68,12 +70,12 @@ test "only paths count in a comparison" {
 
 test "only paths count in a tie" {
   // As names, the first two would tie on a//b.
-  registry = path_registry_of(["a/*/*", "*/*/b", "a/?*/b"])
+  registry = registry_of<Paths>(["a/*/*", "*/*/b", "a/?*/b"])
   expect registry.audit().is_clean()
 }
 
 test "a path pattern that could never match, or has stray stars, is refused and changes nothing" {
-  var registry = path_registry_of(["*.c"])
+  var registry = registry_of<Paths>(["*.c"])
   (text, expected, at) = each(
     ("**.c", narrowest.PathMistake.misplaced_stars, 0),
     ("a/***", :misplaced_stars, 2),
@@ -105,15 +107,15 @@ test "a refusal says what's wrong" {
 }
 
 test "without the option, slashes, double stars and braces are as they were" {
-  expect answer(registry_of(["*.c"]), "src/a.c") == "found *.c"
-  expect answer(registry_of(["**.c"]), "a.c") == "found **.c"
-  images = registry_of([`*.{jpg,png}`])
+  expect answer(registry_of<Names>(["*.c"]), "src/a.c") == "found *.c"
+  expect answer(registry_of<Names>(["**.c"]), "a.c") == "found **.c"
+  images = registry_of<Names>([`*.{jpg,png}`])
   expect images.lookup(`a.{jpg,png}`) is :found(_) and images.lookup("a.png") is :unmatched
   expect narrowest.compare("src/*.c", "src/**/*.c") == :wider
 }
 
 test "without the option, a match on the four mistakes still compiles" {
-  var registry = registry_of([])
+  var registry = registry_of<Names>([])
   registry.add("[", 0) catch e {
     expect match e {
       BadPattern { mistake: :unclosed_set, .. } => true
@@ -156,7 +158,7 @@ test "the default budget decides all that's asked of elaborate real path pattern
     "logs/*{date}T??:??:??*/*.log",
     "**/lib*.so.[0-9]*.[0-9]*",
   ]
-  report = path_registry_of(patterns.map(pattern => pattern[..])).audit()
+  report = registry_of<Paths>(patterns.map(pattern => pattern[..])).audit()
   expect report.undecided == []
 }
 
@@ -175,13 +177,13 @@ test "a build tool's table of 500 patterns is added and audited with nothing und
     "\{docs,examples}/topic{n}/*.md",
   ])
   broad: List<Str> = ["packages/**", `**/*.{js,ts}`, `**/*.{ts,tsx}`, "**/*.ts", "**/src/**"]
-  registry = path_registry_of(patterns.map(pattern => pattern[..]) + broad)
+  registry = registry_of<Paths>(patterns.map(pattern => pattern[..]) + broad)
   expect registry.audit().undecided == []
   expect answer(registry, "packages/module7/package.json") == "found packages/module7/package.json"
 }
 
 test "the search for a tie spends no budget on rivals that it never meets" {
-  var registry = path_registry_of(["**/dist/**", "**/utils/**"], budget: 20_000)
+  var registry = registry_of<Paths>(["**/dist/**", "**/utils/**"], budget: 20_000)
   for n in 0..40 {
     rival = "**/{n}_folder/**"
     registry.add(rival, n)

@@ -1,10 +1,13 @@
-import narrowest { BadPreference, Registry, UnknownPattern }
-import ./helpers { answer, costly_a, path_registry_of, registry_of }
+import narrowest { BadPreference, Names, Paths, Registry, UnknownPattern }
+import ./helpers { answer, costly_a, registry_of }
 
-fn registry_of_five() -> Registry<Int> { registry_of(["*", "*.h", "test_*", "*.c", "Makefile"]) }
+fn registry_of_five() -> Registry<Int> {
+  registry_of<Names>(["*", "*.h", "test_*", "*.c", "Makefile"])
+}
 
 test "a pattern is preferred over all that overlap it, whether that was a conflict or settled" {
-  var registry = path_registry_of(["**/*.js", "**/*.json", "**/package.json", "**/node_modules/**"])
+  var registry =
+    registry_of<Paths>(["**/*.js", "**/*.json", "**/package.json", "**/node_modules/**"])
   expect registry.audit().conflicts.size == 3
   expect registry.prefer_over_all("**/node_modules/**")
     == ["**/*.js", "**/*.json", "**/package.json"]
@@ -16,14 +19,14 @@ test "a pattern is preferred over all that overlap it, whether that was a confli
 }
 
 test "an overlap that a narrower pattern has settled gets a preference too" {
-  var registry = registry_of(["a?", "?b", "ab"])
+  var registry = registry_of<Names>(["a?", "?b", "ab"])
   expect registry.audit().is_clean()
   expect registry.prefer_over_all("a?") == ["?b"]
   expect registry.prefer("?b", over: "a?") fails BadPreference { reason: :circular, .. }
 }
 
 test "it's preferred over a pattern that matches just the same paths" {
-  var registry = path_registry_of([`*.{c,h}`, "*.[ch]"])
+  var registry = registry_of<Paths>([`*.{c,h}`, "*.[ch]"])
   expect registry.prefer_over_all("*.[ch]") == [`*.{c,h}`]
   expect answer(registry, "a.c") == "found *.[ch]"
   expect registry.audit().is_clean()
@@ -40,7 +43,7 @@ test "wider and disjoint patterns get no preference, and the others get ordinary
 }
 
 test "a name pattern's call returns its losers in order, and leaves a clean audit" {
-  var registry = registry_of(["*.h", "test_*", "*.c"])
+  var registry = registry_of<Names>(["*.h", "test_*", "*.c"])
   expect registry.prefer_over_all("test_*") == ["*.h", "*.c"]
   expect answer(registry, "test_a.c") == "found test_*"
   expect answer(registry, "a.c") == "found *.c"
@@ -63,7 +66,7 @@ test "a pattern that it's already preferred over isn't listed" {
 }
 
 test "ties among the other patterns stay" {
-  var registry = registry_of(["a*", "*b*", "*c"])
+  var registry = registry_of<Names>(["a*", "*b*", "*c"])
   expect registry.prefer_over_all("a*") == ["*b*", "*c"]
   expect answer(registry, "abc") == "found a*"
   expect answer(registry, "bc") == "tied *b* *c"
@@ -71,20 +74,20 @@ test "ties among the other patterns stay" {
 }
 
 test "a lone pattern is preferred over nothing, and the text has to be there" {
-  var registry = registry_of(["*.c"])
+  var registry = registry_of<Names>(["*.c"])
   expect registry.prefer_over_all("*.c") == []
   expect registry.prefer_over_all("*.[c]") fails UnknownPattern { pattern: "*.[c]" }
 }
 
 test "a narrower pattern still wins" {
-  var registry = registry_of(["test_*", "test_db*", "*.c"])
+  var registry = registry_of<Names>(["test_*", "test_db*", "*.c"])
   expect registry.prefer_over_all("test_*") == ["*.c"]
   expect answer(registry, "test_db.c") == "found test_db*"
   expect answer(registry, "test_a.c") == "found test_*"
 }
 
 test "a pattern that's preferred over it still wins, and so does what's narrower than that" {
-  var registry = path_registry_of(["**/*.js", "**/dist/**", "**/vendor/bin/*", "**/vendor/**"])
+  var registry = registry_of<Paths>(["**/*.js", "**/dist/**", "**/vendor/bin/*", "**/vendor/**"])
   expect registry.prefer_over_all("**/vendor/**") == ["**/*.js", "**/dist/**"]
   expect registry.prefer_over_all("**/dist/**") == ["**/*.js"]
   expect answer(registry, "dist/vendor/a.js") == "found **/vendor/**"
@@ -94,7 +97,7 @@ test "a pattern that's preferred over it still wins, and so does what's narrower
 }
 
 test "a call that would close a longer circle fails, and states none of its preferences" {
-  var registry = registry_of(["*x*", "*a*", "*b*", "*c*", "*y*"])
+  var registry = registry_of<Names>(["*x*", "*a*", "*b*", "*c*", "*y*"])
   registry.prefer("*a*", over: "*b*")
   registry.prefer("*b*", over: "*c*")
   before = registry.audit()
@@ -113,7 +116,7 @@ test "a call that would close a longer circle fails, and states none of its pref
 
 test "a call fails if the pattern couldn't be compared with another, and changes nothing" {
   costly = "{costly_a}b*"
-  var registry = registry_of(["*y", "a*", costly, "*z"], budget: 1000)
+  var registry = registry_of<Names>(["*y", "a*", costly, "*z"], budget: 1000)
   before = registry.audit()
   expect registry.prefer_over_all("a*") fails BadPreference { winner: "a*", loser, reason }
     and (loser, reason) == (costly, :undecided)
@@ -122,7 +125,7 @@ test "a call fails if the pattern couldn't be compared with another, and changes
 }
 
 test "a call fails if it might close a circle through an undecided pair of other patterns" {
-  var registry = registry_of(["{costly_a}b*", "c*", "*z"], budget: 1000)
+  var registry = registry_of<Names>(["{costly_a}b*", "c*", "*z"], budget: 1000)
   registry.prefer("{costly_a}b*", over: "c*")
   expect registry.prefer_over_all("c*") fails BadPreference {
     winner: "c*",
@@ -132,7 +135,7 @@ test "a call fails if it might close a circle through an undecided pair of other
 }
 
 test "a failure names the earliest pattern that closes a circle, ahead of any that only might" {
-  var registry = registry_of(["{costly_a}*", "*a*", "*b*", "*c*", "*d*"], budget: 1000)
+  var registry = registry_of<Names>(["{costly_a}*", "*a*", "*b*", "*c*", "*d*"], budget: 1000)
   registry.prefer("*b*", over: "*c*")
   registry.prefer("*a*", over: "*c*")
   registry.prefer("*c*", over: "*d*")
@@ -144,7 +147,7 @@ test "a failure names the earliest pattern that closes a circle, ahead of any th
 // for a circle of its own.
 test "a call is quick among 500 path patterns that all overlap and have preferences" {
   set_time_limit(120s)
-  var registry = path_registry_of([])
+  var registry = registry_of<Paths>([])
   for n in 0..500 {
     pattern = "**/{n}/**"
     registry.add(pattern, n)
