@@ -1,113 +1,105 @@
-// Runs random additions and preferences through a Registry, and checks it on every short name
-// against a model that knows a pattern only by which of those names it matches.
+// Runs random additions and preferences through a Registry, and checks it on every short name or
+// path against the model in registry_model.tests.
 import glob
-import narrowest { BadPreference, Paths, Registry, Syntax, UndecidedPair }
+import narrowest { BadPreference, Names, Paths, Registry, Syntax, UndecidedPair }
 import ../model { Piece }
 import ../path_model { Shape }
+import ./registry_model { Model }
 
 const names: List<Text> = model.all_names(5)
 
+// A shape has at most three parts, so these are enough to tell any two apart.
+const paths: List<Text> = path_model.all_paths(5)
+
+// A generated pattern, of either kind.
+trait Drawn {
+  type Style: Syntax
+  text(self) -> Text
+
+  // Which of the short names or paths it matches.
+  coverage(self) -> List<Bool>
+}
+
 // Three pieces are few enough for the short names to tell any two patterns apart.
-data Addition { first: Piece, second: Piece, third: Piece?, preference: (u8, u8)? }
+data NamePattern { first: Piece, second: Piece, third: Piece? }
 
-type Additions = List<Addition> where it.size <= 8
-
-type Model {
-  texts: List<Text> = [],
-  coverages: List<List<Bool>> = [],
-  preferences: Set<(Size, Size)> = Set(),
-  // Each pair that's too hard to compare, both ways round.
-  undecided: Set<(Size, Size)> = Set(),
+fn NamePattern.pieces(self) -> List<Piece> {
+  if @third is some(third) { [@first, @second, third] } else { [@first, @second] }
 }
 
-fn Model.ids(self) -> List<Size> { List.filled_by(@texts.size, id => id) }
-
-fn Model.is_narrower(self, a: Size, b: Size) -> Bool {
-  model.is_within(@coverages[a], @coverages[b])
-    and not model.is_within(@coverages[b], @coverages[a])
+NamePattern is Drawn {
+  Style = Names
+  fn text(self) -> Text { model.text_of(@pieces()) }
+  fn coverage(self) -> List<Bool> { model.coverage(@pieces(), names) }
 }
 
-fn Model.are_unranked(self, a: Size, b: Size) -> Bool {
-  model.share_a_name(@coverages[a], @coverages[b])
-    and not (@is_narrower(a, b) or @is_narrower(b, a))
+data PathPattern { shape: Shape }
+
+PathPattern is Drawn {
+  Style = Paths
+  fn text(self) -> Text { @shape.text() }
+  fn coverage(self) -> List<Bool> { path_model.coverage(@shape.text(), paths) }
 }
 
-fn Model.beats(self, a: Size, b: Size) -> Bool { @is_narrower(a, b) or @preferences.has((a, b)) }
+// Two numbers that pick a winner and a loser from the patterns so far.
+type Preference = (u8, u8)
 
-fn Model.leads_to(self, a: Size, b: Size) -> Bool {
-  a == b or @ids().any(next => @beats(a, next) and @leads_to(next, b))
-}
+data Addition<Pattern: Drawn> { pattern: Pattern, preference: Preference? }
 
-fn Model.might_be_within(self, a: Size, b: Size) -> Bool {
-  a == b or @is_narrower(a, b) or @undecided.has((a, b))
-}
+type Additions = List<Addition<NamePattern>> where it.size <= 8
+type PathAdditions = List<Addition<PathPattern>> where it.size <= 6
 
-// Only the preferences that say more than containment does can make a circle, so only the
-// comparisons between their patterns can leave one in doubt.
-fn Model.might_lead_to(self, a: Size, b: Size) -> Bool {
-  @might_be_within(a, b) or @preferences.any(((winner, loser)) => {
-    not @is_known_narrower(winner, loser)
-      and @might_be_within(a, winner)
-      and @might_lead_to(loser, b)
-  })
-}
-
-fn Model.is_known_narrower(self, a: Size, b: Size) -> Bool {
-  @is_narrower(a, b) and not @undecided.has((a, b))
-}
-
-fn Model.allows(self, winner: Size, loser: Size) -> Bool {
-  @is_known_narrower(winner, loser)
-    or @preferences.has((winner, loser))
-    or not @might_lead_to(loser, winner)
-}
-
-fn Model.unbeaten(self, matching: [Size]) -> List<Size> {
-  matching.filter(id => not matching.any(other => @beats(other, id)))
-}
-
-fn Model.candidates(self, name: Size) -> List<Size> {
-  @unbeaten(@ids().filter(id => @coverages[id][name]))
-}
-
-// Returns the candidates' texts, for a name that needn't be one of the short ones.
-fn Model.candidates_for(self, name: Str) -> List<Text> {
-  matching = @ids().filter(id => glob.fnmatch(@texts[id], name, glob.Options {}))
-  @unbeaten(matching).map(id => @texts[id])
-}
-
-// Also checks that the registry accepts just the preferences that the model allows.
-fn build(additions: [Addition], budget: Size) -> (Registry<Int>, Model) {
-  var registry = Registry<Int>.new(budget), plain = Model {}
+fn build<Pattern: Drawn>(
+  additions: [Addition<Pattern>],
+  budget: Size,
+) -> (Registry<Int, Pattern.Style>, Model) {
+  var registry = Registry<Int, Pattern.Style>.new(budget), plain = Model {}
   for addition in additions {
-    var pieces: List<Piece> = [addition.first, addition.second]
-    if addition.third is some(piece) { pieces.push(piece) }
-    text = model.text_of(pieces)
+    text = addition.pattern.text()
     if not plain.texts.has(text) {
       id = plain.texts.size
       registry.add(text, id)
       for other, earlier in plain.texts {
-        if narrowest.compare(earlier, text, budget) is :undecided {
+        if is_undecided<Pattern.Style>(earlier, text, budget) {
           plain.undecided.extend([(other, id), (id, other)])
         }
       }
 
       plain.texts.push(text)
-      plain.coverages.push(model.coverage(pieces, names))
+      plain.coverages.push(addition.pattern.coverage())
     }
 
-    (a, b) = addition.preference else continue
-    (winner, loser) = (Size(a) % plain.texts.size, Size(b) % plain.texts.size)
-    registry.prefer(plain.texts[winner], over: plain.texts[loser]) catch _ {
-      expect not plain.allows(winner, loser)
-      continue
+    if addition.preference is some(preference) {
+      check_prefer(edit registry, edit plain, preference)
     }
-
-    expect plain.allows(winner, loser) and not plain.leads_to(loser, winner)
-    plain.preferences.add((winner, loser))
   }
 
   (registry, plain)
+}
+
+fn is_undecided<Style: Syntax>(first: Str, second: Str, budget: Size) -> Bool {
+  if Style.has_paths {
+    return narrowest.compare_paths(first, second, budget) is :undecided
+  }
+
+  narrowest.compare(first, second, budget) is :undecided
+}
+
+// The registry accepts just the preferences that the model allows, and none that closes a circle.
+fn check_prefer<Style: Syntax>(
+  edit registry: Registry<Int, Style>,
+  edit plain: Model,
+  preference: Preference,
+) {
+  (winner, loser) = (Size(preference.0) % plain.texts.size, Size(preference.1) % plain.texts.size)
+  before = copy registry
+  registry.prefer(plain.texts[winner], over: plain.texts[loser]) catch _ {
+    expect not plain.allows(winner, loser) and registry == before
+    return
+  }
+
+  expect plain.allows(winner, loser) and not plain.leads_to(loser, winner)
+  plain.preferences.add((winner, loser))
 }
 
 // Returns the ids that a lookup offers, and whether it was decided.
@@ -147,7 +139,7 @@ test "a small budget only refuses a preference that might close a circle" (addit
   _ = build(additions, 30 * each(2..12))
 }
 
-type Preferences = List<(u8, u8)> where it.size <= 30
+type Preferences = List<Preference> where it.size <= 30
 
 // An addition has at most one preference, which is too few to make long chains.
 test "among many preferences, just those that might close a circle are refused" (
@@ -156,17 +148,7 @@ test "among many preferences, just those that might close a circle are refused" 
 ) {
   if additions.is_empty() { return }
   var (registry, plain) = build(additions, each(120, 250, narrowest.default_budget))
-  for (a, b) in preferences {
-    (winner, loser) = (Size(a) % plain.texts.size, Size(b) % plain.texts.size)
-    before = copy registry
-    registry.prefer(plain.texts[winner], over: plain.texts[loser]) catch _ {
-      expect not plain.allows(winner, loser) and registry == before
-      continue
-    }
-
-    expect plain.allows(winner, loser)
-    plain.preferences.add((winner, loser))
-  }
+  for preference in preferences { check_prefer(edit registry, edit plain, preference) }
 }
 
 test "the audit has every overlap, and its conflicts are those that tie" (additions: Additions) {
@@ -246,10 +228,7 @@ test "the hierarchy links each pattern to its nearest containers, which come fir
   places = registry.hierarchy()
   expect places.map(place => place.pattern).sorted() == plain.texts.sorted()
   for at, place in places {
-    id = try plain.texts.find(place.pattern)
-    wider = plain.ids().filter(other => plain.is_narrower(id, other))
-    nearest = wider.filter(other => not wider.any(between => plain.is_narrower(between, other)))
-    expect place.parents == nearest.map(other => plain.texts[other])
+    expect place.parents == plain.parents(try plain.texts.find(place.pattern))
     expect place.parents.all(parent => places[..at].any(earlier => earlier.pattern == parent))
   }
 }
@@ -268,49 +247,11 @@ test "a small budget never gives a false parent, or puts one after its child" (
   }
 }
 
-// A shape has at most three parts, so these are enough to tell any two apart.
-const paths: List<Text> = path_model.all_paths(5)
-
-data PathAddition { shape: Shape, preference: (u8, u8)? }
-
-type PathAdditions = List<PathAddition> where it.size <= 6
-
-fn build_paths(additions: [PathAddition], budget: Size) -> (Registry<Int, Paths>, Model) {
-  var registry = Registry<Int, Paths>.new(budget), plain = Model {}
-  for addition in additions {
-    text = addition.shape.text()
-    if not plain.texts.has(text) {
-      id = plain.texts.size
-      registry.add(text, id)
-      for other, earlier in plain.texts {
-        if narrowest.compare_paths(earlier, text, budget) is :undecided {
-          plain.undecided.extend([(other, id), (id, other)])
-        }
-      }
-
-      plain.texts.push(text)
-      plain.coverages.push(path_model.coverage(text, paths))
-    }
-
-    (a, b) = addition.preference else continue
-    (winner, loser) = (Size(a) % plain.texts.size, Size(b) % plain.texts.size)
-    registry.prefer(plain.texts[winner], over: plain.texts[loser]) catch _ {
-      expect not plain.allows(winner, loser)
-      continue
-    }
-
-    expect plain.allows(winner, loser)
-    plain.preferences.add((winner, loser))
-  }
-
-  (registry, plain)
-}
-
 test "path patterns are looked up, audited and arranged as in the model" (
   additions: PathAdditions,
 ) {
   set_time_limit(120s)
-  (registry, plain) = build_paths(additions, narrowest.default_budget)
+  (registry, plain) = build(additions, narrowest.default_budget)
   candidates = List.filled_by(paths.size, at => plain.candidates(at))
   for at, path in paths { expect offered(registry, path) == (candidates[at], true) }
 
@@ -332,10 +273,7 @@ test "path patterns are looked up, audited and arranged as in the model" (
 
   for overlap in report.conflicts { expect registry.lookup(overlap.example) is :tied(_) }
   for place in registry.hierarchy() {
-    id = try plain.texts.find(place.pattern)
-    wider = plain.ids().filter(other => plain.is_narrower(id, other))
-    nearest = wider.filter(other => not wider.any(between => plain.is_narrower(between, other)))
-    expect place.parents == nearest.map(other => plain.texts[other])
+    expect place.parents == plain.parents(try plain.texts.find(place.pattern))
   }
 }
 
@@ -344,7 +282,7 @@ test "a small budget never gives a path a wrong answer, or hides a tie" (
   budget: u8,
 ) {
   set_time_limit(120s)
-  (registry, plain) = build_paths(additions, Size(budget) * 8)
+  (registry, plain) = build(additions, Size(budget) * 8)
   is_clean = registry.audit().is_clean()
   for at, path in paths {
     (ids, is_decided) = offered(registry, path)
@@ -352,20 +290,6 @@ test "a small budget never gives a path a wrong answer, or hides a tie" (
     expect if is_decided { ids == candidates } else { candidates.all(id => ids.has(id)) }
     expect not is_clean or (is_decided and candidates.size <= 1)
   }
-}
-
-fn Model.is_known_to_beat(self, a: Size, b: Size) -> Bool {
-  @is_known_narrower(a, b) or @preferences.has((a, b))
-}
-
-// The patterns that may share a name with the winner, and neither lose to it nor win over it yet.
-fn Model.to_prefer_over(self, winner: Size) -> List<Size> {
-  @ids().filter(id => {
-    id != winner
-      and (model.share_a_name(@coverages[winner], @coverages[id]) or @undecided.has((winner, id)))
-      and not (@is_known_to_beat(winner, id) or @is_known_to_beat(id, winner))
-      and not @preferences.any(((a, b)) => b == winner and @is_known_narrower(id, a))
-  })
 }
 
 // Checks a call against the model, and against a twin that states the preferences one at a time.
@@ -425,7 +349,7 @@ test "a path pattern is preferred over all the others as in the model, at any bu
 ) {
   set_time_limit(120s)
   if additions.is_empty() { return }
-  var (registry, plain) = build_paths(additions, each(500, narrowest.default_budget))
+  var (registry, plain) = build(additions, each(500, narrowest.default_budget))
   for winner in winners {
     check_prefer_over_all(edit registry, edit plain, Size(winner) % plain.texts.size, paths)
   }
