@@ -113,7 +113,10 @@ test "a comparison costs the same, and has the same example, either way round" {
   }
 }
 
-test "so does a comparison of path patterns" (a: Shape, b: Shape) {
+test "a comparison of path patterns costs the same, and has the same example, either way round" (
+  a: Shape,
+  b: Shape,
+) {
   expect_same_both_ways(syntax.parse_path(a.text()), syntax.parse_path(b.text()))
 }
 

@@ -13,7 +13,7 @@ test "a spelling joins one's folders to the file names that another ends with" {
   expect texts_join("**/src/**/Makefile", "**/src/**/*", "**/lib/**/Makefile")
 }
 
-test "it doesn't if it could miss a path that they share" {
+test "a spelling doesn't join two others if it could miss a path that they share" {
   expect not texts_join("src/*.c", "src/**", "**/*.c")
   expect not texts_join("src/**/Makefile", "src/**", "**/*Makefile")
   expect not texts_join("src/**/src/*.c", "src/**", "**/src/*.c")
@@ -35,7 +35,7 @@ test "spellings without sets may meet just if a search finds a path for both" {
   }
 }
 
-test "a walk that runs out of budget gives no answer" {
+test "asking whether two spellings may meet gives no answer if the budget runs out" {
   var budget = Budget.new(10)
   expect may_meet(
     spelling_of<Paths>("**/dist/*"),

@@ -355,7 +355,7 @@ test "a path pattern is preferred over all the others as in the model, at any bu
   }
 }
 
-test "a call for each pattern in turn settles a registry that had no preferences" (
+test "preferring each pattern over all in turn settles a registry that had no preferences" (
   additions: Additions,
 ) {
   var (registry, plain) = build(

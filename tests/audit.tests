@@ -18,7 +18,7 @@ test "patterns that cross conflict until one is preferred" {
   expect registry.audit().is_clean()
 }
 
-test "two spellings of one pattern conflict" {
+test "two patterns that match the same names conflict" {
   expect registry_of<Names>(["*", "**"]).audit().conflicts
     == [Overlap { first: "*", second: "**", example: "" }]
 }
@@ -135,7 +135,7 @@ test "a pair is settled if it takes a hundred narrower patterns together" {
 }
 
 // Testing all of the rivals' spellings for each pair of the two's would exceed this budget.
-test "a pair of many spellings is settled without paying for rivals that take none of its examples" {
+test "a pair with many spellings is settled without paying for rivals that take no example" {
   (folders, kinds) = (`{a,b,c,d,e,f,g}/**`, `**/*.{h,i,j,k,l,m,n}`)
   files = List.filled_by(1000, n => "a/file{n}.h")
   both = `{a,b,c,d,e,f,g}/**/*.{h,i,j,k,l,m,n}`

@@ -16,7 +16,7 @@ test "each pattern comes after its nearest containers, and names only those" {
   ]
 }
 
-test "two spellings of one pattern stand side by side" {
+test "two patterns that match the same names stand side by side" {
   expect outline(["a", "?*", "*?"]) == ["?* in ()", "*? in ()", "a in (?* *?)"]
 }
 

@@ -107,7 +107,7 @@ test "two patterns of four dozen spellings are settled by one for the files that
   expect registry.audit().is_clean()
 }
 
-test "so they are by a preference for a pattern that contains one of them" {
+test "two long lists are settled by a preference for a pattern that contains one of them" {
   (folders, named) = ("**/{in_braces(all_ignored)}/**", "**/{in_braces(sources)}.*")
   var registry = registry_of<Paths>([folders, named, "src/{named}"])
   registry.prefer(named, over: folders)

@@ -36,7 +36,7 @@ test "a tie has all of the narrowest matches, and no wider one" {
   expect answer(registry, "test_new.txt") == "tied test_* *.txt"
 }
 
-test "two spellings of one pattern tie" {
+test "two patterns that match the same names tie" {
   expect answer(registry_of<Names>(["?*", "*?"]), "a") == "tied ?* *?"
 }
 

@@ -96,7 +96,7 @@ test "a path pattern that could never match, or has stray stars, is refused and 
   expect registry.hierarchy().map(place => place.pattern) == ["*.c"]
 }
 
-test "a refusal says what's wrong" {
+test "a bad path pattern's message says what's wrong, and where" {
   _ = compare_paths("build/", "*") catch e {
     expect "{e}"
       == "in the pattern build/ at character 6, there's an empty segment here, which no path has"
@@ -106,7 +106,7 @@ test "a refusal says what's wrong" {
   expect false
 }
 
-test "without the option, slashes, double stars and braces are as they were" {
+test "in a name pattern, slashes and braces are ordinary, and two stars are the same as one" {
   expect answer(registry_of<Names>(["*.c"]), "src/a.c") == "found *.c"
   expect answer(registry_of<Names>(["**.c"]), "a.c") == "found **.c"
   images = registry_of<Names>([`*.{jpg,png}`])
@@ -114,7 +114,7 @@ test "without the option, slashes, double stars and braces are as they were" {
   expect narrowest.compare("src/*.c", "src/**/*.c") == :wider
 }
 
-test "without the option, a match on the four mistakes still compiles" {
+test "a match on a bad name pattern only has to cover four mistakes" {
   var registry = registry_of<Names>([])
   registry.add("[", 0) catch e {
     expect match e {

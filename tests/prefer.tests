@@ -109,7 +109,7 @@ test "all of a large registry's conflicts can be settled, by any policy" {
   expect registry.audit().is_clean()
 }
 
-test "both patterns have to be there" {
+test "a preference is refused if either pattern hasn't been added" {
   var registry = registry_of<Names>(["a*"])
   expect registry.prefer("a*", over: "b*") fails UnknownPattern { pattern: "b*" }
   expect registry.prefer("b*", over: "a*") fails UnknownPattern { pattern: "b*" }

@@ -18,21 +18,21 @@ test "a pattern is preferred over all that overlap it, whether that was a confli
   expect registry.audit().is_clean() and registry.audit().settled.size == 3
 }
 
-test "an overlap that a narrower pattern has settled gets a preference too" {
+test "preferring over all includes an overlap that a narrower pattern has settled" {
   var registry = registry_of<Names>(["a?", "?b", "ab"])
   expect registry.audit().is_clean()
   expect registry.prefer_over_all("a?") == ["?b"]
   expect registry.prefer("?b", over: "a?") fails BadPreference { reason: :circular, .. }
 }
 
-test "it's preferred over a pattern that matches just the same paths" {
+test "preferring over all includes a pattern that matches just the same paths" {
   var registry = registry_of<Paths>([`*.{c,h}`, "*.[ch]"])
   expect registry.prefer_over_all("*.[ch]") == [`*.{c,h}`]
   expect answer(registry, "a.c") == "found *.[ch]"
   expect registry.audit().is_clean()
 }
 
-test "wider and disjoint patterns get no preference, and the others get ordinary ones" {
+test "preferring over all states ordinary preferences, and none over wider or disjoint patterns" {
   var registry = registry_of_five()
   expect registry.prefer_over_all("test_*") == ["*.h", "*.c"]
   expect answer(registry, "test_a.c") == "found test_*"
@@ -42,7 +42,7 @@ test "wider and disjoint patterns get no preference, and the others get ordinary
   expect registry.prefer("*.c", over: "test_*") fails BadPreference { reason: :circular, .. }
 }
 
-test "a name pattern's call returns its losers in order, and leaves a clean audit" {
+test "preferring a name pattern over all returns its losers in order, and leaves a clean audit" {
   var registry = registry_of<Names>(["*.h", "test_*", "*.c"])
   expect registry.prefer_over_all("test_*") == ["*.h", "*.c"]
   expect answer(registry, "test_a.c") == "found test_*"
@@ -50,7 +50,7 @@ test "a name pattern's call returns its losers in order, and leaves a clean audi
   expect registry.audit().is_clean()
 }
 
-test "a pattern that's added afterwards needs another call" {
+test "preferring over all has to be repeated for a pattern that's added afterwards" {
   var registry = registry_of_five()
   _ = registry.prefer_over_all("test_*")
   registry.add("*.py", 5)
@@ -59,13 +59,13 @@ test "a pattern that's added afterwards needs another call" {
   expect answer(registry, "test_a.py") == "found test_*"
 }
 
-test "a pattern that it's already preferred over isn't listed" {
+test "preferring over all doesn't list a pattern that has lost to the winner already" {
   var registry = registry_of_five()
   registry.prefer("test_*", over: "*.h")
   expect registry.prefer_over_all("test_*") == ["*.c"]
 }
 
-test "ties among the other patterns stay" {
+test "preferring over all leaves the ties among the other patterns" {
   var registry = registry_of<Names>(["a*", "*b*", "*c"])
   expect registry.prefer_over_all("a*") == ["*b*", "*c"]
   expect answer(registry, "abc") == "found a*"
@@ -73,20 +73,20 @@ test "ties among the other patterns stay" {
   expect registry.audit().conflicts.map(pair => "{pair.first} {pair.second}") == ["*b* *c"]
 }
 
-test "a lone pattern is preferred over nothing, and the text has to be there" {
+test "preferring over all lists nothing for a lone pattern, and refuses an unknown one" {
   var registry = registry_of<Names>(["*.c"])
   expect registry.prefer_over_all("*.c") == []
   expect registry.prefer_over_all("*.[c]") fails UnknownPattern { pattern: "*.[c]" }
 }
 
-test "a narrower pattern still wins" {
+test "a pattern that's preferred over all loses to a narrower one" {
   var registry = registry_of<Names>(["test_*", "test_db*", "*.c"])
   expect registry.prefer_over_all("test_*") == ["*.c"]
   expect answer(registry, "test_db.c") == "found test_db*"
   expect answer(registry, "test_a.c") == "found test_*"
 }
 
-test "a pattern that's preferred over it still wins, and so does what's narrower than that" {
+test "a pattern that's preferred over all loses to an earlier winner, and to what's inside that" {
   var registry = registry_of<Paths>(["**/*.js", "**/dist/**", "**/vendor/bin/*", "**/vendor/**"])
   expect registry.prefer_over_all("**/vendor/**") == ["**/*.js", "**/dist/**"]
   expect registry.prefer_over_all("**/dist/**") == ["**/*.js"]
@@ -96,7 +96,7 @@ test "a pattern that's preferred over it still wins, and so does what's narrower
   expect registry.audit().is_clean()
 }
 
-test "a call that would close a longer circle fails, and states none of its preferences" {
+test "preferring over all fails if it would close a longer circle, and states no preference" {
   var registry = registry_of<Names>(["*x*", "*a*", "*b*", "*c*", "*y*"])
   registry.prefer("*a*", over: "*b*")
   registry.prefer("*b*", over: "*c*")
@@ -114,7 +114,7 @@ test "a call that would close a longer circle fails, and states none of its pref
   expect registry.prefer_over_all("*c*") == ["*x*", "*y*"]
 }
 
-test "a call fails if the pattern couldn't be compared with another, and changes nothing" {
+test "preferring over all fails if the winner is in an undecided pair, and changes nothing" {
   costly = "{costly_a}b*"
   var registry = registry_of<Names>(["*y", "a*", costly, "*z"], budget: 1000)
   before = registry.audit()
@@ -124,7 +124,7 @@ test "a call fails if the pattern couldn't be compared with another, and changes
   expect answer(registry, "ay") == "tied *y a*"
 }
 
-test "a call fails if it might close a circle through an undecided pair of other patterns" {
+test "preferring over all fails if it might close a circle through other patterns' undecided pair" {
   var registry = registry_of<Names>(["{costly_a}b*", "c*", "*z"], budget: 1000)
   registry.prefer("{costly_a}b*", over: "c*")
   expect registry.prefer_over_all("c*") fails BadPreference {
@@ -134,7 +134,7 @@ test "a call fails if it might close a circle through an undecided pair of other
   }
 }
 
-test "a failure names the earliest pattern that closes a circle, ahead of any that only might" {
+test "preferring over all blames the earliest loser that closes a circle, before any that might" {
   var registry = registry_of<Names>(["{costly_a}*", "*a*", "*b*", "*c*", "*d*"], budget: 1000)
   registry.prefer("*b*", over: "*c*")
   registry.prefer("*a*", over: "*c*")
@@ -145,7 +145,7 @@ test "a failure names the earliest pattern that closes a circle, ahead of any th
 
 // This exceeds its time limit if a call takes half a second, as it does if each loser gets a search
 // for a circle of its own.
-test "a call is quick among 500 path patterns that all overlap and have preferences" {
+test "preferring over all is quick among 500 path patterns that all overlap and have preferences" {
   set_time_limit(120s)
   var registry = registry_of<Paths>([])
   for n in 0..500 {
