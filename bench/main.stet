@@ -1,14 +1,8 @@
-// Times the package on large registries, long inputs and a comparison that can't be decided.
+// Times the package on large registries, long inputs and a comparison that can't be decided. It
+// checks nothing. Run it from `stet build`, since `stet run` doesn't optimize.
 import narrowest { Names, Paths, Registry, Syntax }
 import ./editor { editor_pattern }
-
-fn timed<E>(label: Str, work: fn() -> Text fails E) fails E {
-  start = Clock.monotonic()
-  outcome = work()
-  Console.print(
-    "{label.pad_end(44)} {"{(Clock.monotonic() - start).ms()}".pad_start(6)} ms  {outcome}"
-  )
-}
+import ./timing { timed }
 
 // A build tool's rules for kinds of file cut across its rules for folders.
 fn build_pattern(n: Int) -> Text {
@@ -29,41 +23,29 @@ fn build_pattern(n: Int) -> Text {
 
 fn time_registry<Style: Syntax>(title: Str, patterns: [Text], names: [Text]) {
   var registry = Registry<Int, Style>.new()
-  timed("add {patterns.size} {title}", () => {
+  _ = timed("add {patterns.size} {title}", () => {
     for n, pattern in patterns { registry.add(pattern, n) }
     ""
   })
 
-  timed(
+  _ = timed(
     "  look up {names.size} names",
     () => "{names.count(name => registry.lookup(name) is :found(_))} found",
   )
-  timed(
+  _ = timed(
     "  arrange",
     () => "{registry.hierarchy().count(place => place.parents.is_empty())} at the top",
   )
-  timed("  audit", () => {
+  _ = timed("  audit", () => {
     report = registry.audit()
     "{report.conflicts.size} conflicts, {report.settled.size} settled, {report.undecided.size} undecided"
-  })
-}
-
-// Letting the later pattern win every conflict makes long chains of preferences.
-fn time_preferences(size: Size) {
-  var registry = Registry<Int>.new()
-  for n in 0..size { registry.add(editor_pattern(n), n) }
-
-  conflicts = registry.audit().conflicts
-  timed("settle {conflicts.size} conflicts of {size} patterns", () => {
-    for conflict in conflicts { registry.prefer(conflict.second, over: conflict.first) }
-    ""
   })
 }
 
 // A call right after each addition lets the later pattern win, so its losers have many preferences.
 fn time_preferring_over_all(title: Str, patterns: [Text]) {
   var registry = Registry<Int, Paths>.new(), slowest = 0s, stated = 0, refused = 0
-  timed("add and prefer {patterns.size} {title}", () => {
+  _ = timed("add and prefer {patterns.size} {title}", () => {
     for n, pattern in patterns {
       registry.add(pattern, n)
       start = Clock.monotonic()
@@ -80,11 +62,11 @@ fn time_preferring_over_all(title: Str, patterns: [Text]) {
 }
 
 fn time_comparison(label: Str, first: Str, second: Str) {
-  timed(label, () => "{narrowest.compare(first, second)}".first_bytes(20))
+  _ = timed(label, () => "{narrowest.compare(first, second)}".first_bytes(20))
 }
 
 fn time_path_comparison(label: Str, first: Str, second: Str) {
-  timed(label, () => "{narrowest.compare_paths(first, second)}".first_bytes(20))
+  _ = timed(label, () => "{narrowest.compare_paths(first, second)}".first_bytes(20))
 }
 
 fn time_paths() {
@@ -134,8 +116,6 @@ fn main() {
     ["*aaaaaaaaab", "*a*a*a*b", "*"],
     ["a".repeat(10_000_000)],
   )
-
-  time_preferences(1000)
 
   gap = "?".repeat(40)
   time_comparison(

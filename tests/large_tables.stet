@@ -1,7 +1,9 @@
-// Works through large tables, and fails if an answer is wrong or takes too long.
+// Works through large tables, and fails if an answer is wrong or takes too long. This is the
+// program that test/large_tables.sh builds and runs.
 import narrowest { Names, Overlap, Paths, Registry, Syntax }
 import random
-import ./editor { editor_pattern }
+import ../bench/editor { editor_pattern }
+import ../bench/timing { timed }
 
 // Settling a table takes a fraction of a second, so this leaves room for a slow machine.
 const settling_limit = 5s
@@ -19,11 +21,12 @@ fn check(holds: Bool, expectation: Str) fails Unmet {
   if not holds { fail Unmet { expectation } }
 }
 
-fn timed(label: Str, limit: Duration, work: fn() fails Unmet) fails Unmet {
-  start = Clock.monotonic()
-  work()
-  taken = Clock.monotonic() - start
-  Console.print("{label.pad_end(60)} {"{taken.ms()}".pad_start(6)} ms")
+fn check_time(label: Str, limit: Duration, work: fn() fails Unmet) fails Unmet {
+  taken = timed(label, () => {
+    work()
+    ""
+  })
+
   check(taken <= limit, "it takes at most {limit} to {label}")
 }
 
@@ -76,8 +79,13 @@ fn choose_winners(conflicts: [Overlap], policy: Policy, edit rng: random.Rng) ->
 
 type Order = in_order | reversed | shuffled
 
-// Where a preference would close a circle, the opposite one settles the conflict.
-fn settle_in_every_way<Style: Syntax>(title: Str, unsettled: Registry<Int, Style>) fails Unmet {
+// Where a preference would close a circle, the opposite one settles the conflict. `check_more` is
+// given each registry once it's settled.
+fn settle_in_every_way<Style: Syntax>(
+  title: Str,
+  unsettled: Registry<Int, Style>,
+  check_more: fn(Policy, Registry<Int, Style>) fails Unmet,
+) fails Unmet {
   conflicts = unsettled.audit().conflicts
   var rng = random.new(1)
   for policy in Policy.all {
@@ -89,7 +97,7 @@ fn settle_in_every_way<Style: Syntax>(title: Str, unsettled: Registry<Int, Style
         :shuffled => rng.shuffle(edit choices)
       }
 
-      timed("settle {title}, {policy.name} and {order.name}", settling_limit, () => {
+      check_time("settle {title}, {policy.name} and {order.name}", settling_limit, () => {
         for (winner, loser) in choices {
           check(
             is_accepted(edit registry, winner, loser) or is_accepted(edit registry, loser, winner),
@@ -98,23 +106,21 @@ fn settle_in_every_way<Style: Syntax>(title: Str, unsettled: Registry<Int, Style
         }
       })
 
-      check(registry.audit().conflicts.is_empty(), "no conflict is left")
+      check(registry.audit().is_clean(), "the audit is clean")
+      check_more(policy, registry)
     }
   }
 }
 
 fn folder(n: Int) -> Text { "**/folder{n}/**" }
 
-fn let_later_folders_win(take registry: Registry<Int, Paths>, conflicts: [Overlap]) {
-  timed("let the later of 500 folders win", settling_limit, () => {
-    for conflict in conflicts {
-      check(is_accepted(edit registry, conflict.second, conflict.first), "the later can win")
-    }
-  })
-
-  check(registry.audit().is_clean(), "the audit is clean")
+// Repeating a preference is accepted, so one that had to be turned round would be refused here.
+fn check_later_folders_won(take registry: Registry<Int, Paths>, conflicts: [Overlap]) {
   check(offered(registry, "folder7/folder3/a") == [7], "the later folder is found")
   check(not is_accepted(edit registry, folder(0), folder(499)), "the first can't beat the last")
+  for conflict in conflicts {
+    check(is_accepted(edit registry, conflict.second, conflict.first), "the later folder won")
+  }
 }
 
 fn chain_folders(take registry: Registry<Int, Paths>, winners: [Int]) {
@@ -131,7 +137,7 @@ fn module_patterns(n: Int) -> List<Text> {
 }
 
 fn audit_modules() {
-  timed("add and audit 498 of 166 modules", auditing_limit, () => {
+  check_time("add and audit 498 patterns for 166 modules", auditing_limit, () => {
     registry = registry_of<Paths>(List.filled_by(166, n => module_patterns(n)).flat_map(own => own))
     report = registry.audit()
     check(
@@ -163,32 +169,30 @@ fn audit_drawn_table(seed: u64) {
     })
   }
 
-  timed("add and audit 300 that are drawn", auditing_limit, () => {
+  check_time("add and audit 300 random patterns", auditing_limit, () => {
     registry = registry_of<Paths>(patterns)
     check(registry.audit().undecided.is_empty(), "a drawn table is decided")
   })
 
   for pattern in patterns[..10] { _ = registry.prefer_over_all(pattern) }
-  timed("audit them when they're partly settled", auditing_limit, () => {
+  check_time("audit them when they're partly settled", auditing_limit, () => {
     check(registry.audit().undecided.is_empty(), "a partly settled table is decided")
   })
 }
 
 fn settle_folders() {
   folders = registry_of<Paths>(List.filled_by(500, n => folder(n)))
-  settle_in_every_way("500 folders", folders)
+  conflicts = folders.audit().conflicts
+  check(conflicts.size == 124_750, "every pair of folders conflicts")
+  settle_in_every_way("500 folders", folders, (policy, settled) => {
+    if policy is :later { check_later_folders_won(settled, conflicts) }
+  })
 
   var winners = List.filled_by(499, n => n + 1), rng = random.new(1)
   chain_folders(folders, winners)
   chain_folders(folders, winners.reversed())
   rng.shuffle(edit winners)
   chain_folders(folders, winners)
-
-  var conflicts = folders.audit().conflicts
-  check(conflicts.size == 124_750, "every pair of folders conflicts")
-  let_later_folders_win(folders, conflicts)
-  rng.shuffle(edit conflicts)
-  let_later_folders_win(folders, conflicts)
 }
 
 fn main() {
@@ -197,10 +201,12 @@ fn main() {
   audit_drawn_table(seed: 2)
   settle_folders()
 
-  editor = List.filled_by(5000, n => editor_pattern(n))
-  settle_in_every_way("5,000 of an editor", registry_of<Names>(editor))
+  for size in [1000, 5000] {
+    editor = registry_of<Names>(List.filled_by(size, n => editor_pattern(n)))
+    settle_in_every_way("{size.with_commas()} of an editor", editor, (_, _) => {})
+  }
 
   nested = List.filled_by(100, n => "a".repeat(n + 1) + "*")
   crossing = List.filled_by(300, n => "*part{n}_*")
-  settle_in_every_way("400, of which 100 nest", registry_of<Names>(nested + crossing))
+  settle_in_every_way("400, of which 100 nest", registry_of<Names>(nested + crossing), (_, _) => {})
 }
