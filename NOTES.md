@@ -43,7 +43,6 @@ SPEC.md and README.md give the rest.
 - If `prefer_over_all` would have several preferences refused, its failure names the earliest
   pattern that's known to close a circle, or else the earliest that might.
 - Settling a table of 500 takes a few seconds at most, whichever side wins and in whatever order.
-- Patterns and preferences can't be removed or replaced.
 
 ### Path patterns
 - Sets and backslashes are read before braces, so a set can't begin in one alternative and end in

@@ -1,4 +1,5 @@
-// Chooses an editor's handler for some files, and mends the one tie that the audit finds.
+// Chooses an editor's handler for some files, and mends the one tie that the audit finds. This is
+// README.md's first example.
 import narrowest { Registry }
 
 fn open(handlers: Registry<Text>, name: Str) {
