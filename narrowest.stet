@@ -267,6 +267,11 @@ pub fn Registry.lookup(self, name: Str) -> Lookup<Value> {
     }
   }
 
+  // Without this step, the proof of the last claim takes minutes.
+  prove every id, entry in @entries {
+    if Style.parse(entry.pattern) returns parsed { parsed == @ranking.pattern(id) }
+  }
+
   match @ranking.choose(name.char_list()) {
     :unmatched => :unmatched
     :found(id) => :found(@match_of(id))

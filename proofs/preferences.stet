@@ -184,6 +184,8 @@ proof fn other_names_keep_their_choice(
   if before.choose(name) is :tied(ids) | :undecided(ids) {
     prove before.is_leader(ids[0], name) and before.is_leader(ids[1], name)
     if after.choose(name) is :tied(others) | :undecided(others) {
+      // Without this step, only the longer search finds the proof.
+      prove every id: Size { ids.has(id) == others.has(id) }
       same_members_sorted(ids, others, (a, b) => a < b)
     }
   }
